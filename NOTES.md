@@ -1,0 +1,37 @@
+# Notes
+
+## Open questions
+The spec leaves these open. Each has the answer that the program gives today.
+
+- **Do ashes stand in the way of a coffin?** Yes. Nothing is dug through, lifted or placed beside
+  anything else, so a new burial has to fit above the shallowest remains, even after the rest.
+  Shallow ashes therefore close a grave to coffins and to more ashes, though they never restart the
+  rest. A cemetery that lifts urns, or sets them side by side, will get refusals that it could waive.
+- **Is the required soil also needed between burials?** No. It's measured from the surface to the top
+  of the new burial, so ashes may lie in the soil that covers a coffin. A layer between burials
+  belongs in the depth that each kind takes.
+- **Is a grave with no burial rows empty, or are its records missing?** It's taken as empty, and the
+  report says so. The optional `burial_count` column lets the program tell the two apart.
+- **Can a burial in an unlisted grave be a misspelling of a listed one?** It can, and the program
+  can't know which. The unlisted grave goes for review and the report warns of it, but the others
+  are still decided. With `burial_count`, the grave that lost the row goes for review too.
+- **Does a burial before the tenure began contradict it?** No, since rights are renewed and resold.
+  A burial after the tenure ended does.
+
+## Rules that must always hold
+1. No family is promised space unless someone holds the right to bury there on the proposed date.
+2. No coffin is approved while any coffin in the grave is still resting. Ashes never restart a rest.
+3. An approved burial fits: it's within the dug depth, above everyone already there, and has the
+   required soil over it.
+4. A grave whose records are missing or contradictory goes for review, and is never approved.
+5. No family is turned away from a grave whose records are sound and that meets every rule.
+6. Every grave that either file names is in the full report once, with the reasons for its answer.
+
+## Other rules
+- Graves are reported in the order of the graves file, followed by any that only have burials.
+- Grave names, column names and the words in cells match whatever their case, and spaces around them
+  are ignored. Rows whose cells are all blank are skipped.
+- A burial on the proposed date itself counts as a past burial. Today's date plays no part.
+- Past burials aren't judged by today's rest period or soil cover, since the rules may have changed.
+- A grave's contradictions are looked for once it's listed exactly once and all its cells can be
+  read, so mending one problem may bring up another.
