@@ -1,0 +1,4 @@
+// Helpers that several modules' tests share.
+import time { Date }
+
+pub fn day(text: Str) -> Date { Date.parse(text) else panic("a test has a bad date") }
