@@ -1,4 +1,28 @@
 // Helpers that several modules' tests share.
 import time { Date }
+import ./cemetery { Burial, Depth, Listing, Rules, Space }
+import ./periods { Tenure }
 
 pub fn day(text: Str) -> Date { Date.parse(text) else panic("a test has a bad date") }
+
+// A coffin needs 150 cm in all, and ashes need 75 cm.
+pub const usual_rules = Rules {
+  coffin: Space { height: 60, cover: 90 },
+  ashes: Space { height: 30, cover: 45 },
+  rest_years: 20,
+  ashes_during_rest: true,
+}
+
+// A grave whose tenure runs from 1980 to the end of 2059.
+pub fn dug_to(dug_depth: Depth) -> Listing {
+  tenure = Tenure { start: day("1980-01-01"), end: :last_day(day("2059-12-31")) }
+  Listing { line: 2, dug_depth, tenure }
+}
+
+pub fn coffin(date: Str, depth: Depth) -> Burial {
+  Burial { line: 2, kind: :coffin, date: day(date), depth }
+}
+
+pub fn ashes(date: Str, depth: Depth) -> Burial {
+  Burial { line: 2, kind: :ashes, date: day(date), depth }
+}

@@ -1,0 +1,135 @@
+// Decides whether a grave can take a coffin or ashes, taking its records at their word.
+import time { Date }
+import ./cemetery { Burial, Kind, Listing, Rules }
+import ./periods { TenureStatus, has_lain, rest_over_from }
+
+// `buried` is the date of the latest coffin.
+pub type Rest =
+  | no_coffin
+  | over(buried: Date, since: Date)
+  | running(buried: Date, over_from: Date?)
+
+// The undisturbed ground runs from the surface down to `depth`, where it meets either the
+// shallowest burial or the bottom of the grave.
+pub data Room { depth: Int, above: Burial? }
+
+pub type Obstacle = tenure | rest | depth
+
+// An approval gives the depth at which the new burial's base can lie.
+pub type Answer = yes(base: Int) | no(List<Obstacle>)
+
+pub data Assessment {
+  listing: Listing,
+  tenure: TenureStatus,
+  rest: Rest,
+  room: Room,
+  coffin: Answer,
+  ashes: Answer,
+}
+
+pub spec fn Assessment.answer(self, kind: Kind) -> Answer {
+  if kind is :coffin { @coffin } else { @ashes }
+}
+
+pub spec fn has_rested(burials: [Burial], rules: Rules, date: Date) -> Bool {
+  every burial in burials {
+    burial.kind is :ashes or has_lain(burial.date, rules.rest_years, date)
+  }
+}
+
+// Whether digging down to `depth` stays inside the grave and reaches nobody's remains.
+pub spec fn is_clear_to(depth: Int, listing: Listing, burials: [Burial], rules: Rules) -> Bool {
+  depth <= listing.dug_depth and every burial in burials { depth <= burial.top(rules) }
+}
+
+pub spec fn depth_needed(kind: Kind, rules: Rules) -> Int {
+  match kind {
+    :coffin => rules.coffin.height + rules.coffin.cover
+    :ashes => rules.ashes.height + rules.ashes.cover
+  }
+}
+
+// The whole rule, for claims.
+pub spec fn can_take(
+  kind: Kind,
+  listing: Listing,
+  burials: [Burial],
+  rules: Rules,
+  date: Date,
+) -> Bool {
+  listing.tenure.covers(date)
+    and (has_rested(burials, rules, date) or (kind is :ashes and rules.ashes_during_rest))
+    and is_clear_to(depth_needed(kind, rules), listing, burials, rules)
+}
+
+fn rest_on(date: Date, burials: [Burial], rules: Rules) -> Rest {
+  claim (result is not :running(_, _)) == has_rested(burials, rules, date)
+
+  coffins = burials.filter(burial => burial.kind is :coffin)
+  latest = coffins.max_by(coffin => coffin.date) else return :no_coffin
+  match rest_over_from(latest.date, rules.rest_years) {
+    some(first) if first <= date => :over(latest.date, first)
+    over_from => :running(latest.date, over_from)
+  }
+}
+
+fn room_in(listing: Listing, burials: [Burial], rules: Rules) -> Room {
+  claim is_clear_to(result.depth, listing, burials, rules)
+  claim not is_clear_to(result.depth + 1, listing, burials, rules)
+
+  match burials.min_by(burial => burial.top(rules)) {
+    some(shallowest) if shallowest.top(rules) < listing.dug_depth => Room {
+      depth: shallowest.top(rules),
+      above: shallowest,
+    }
+    _ => Room { depth: listing.dug_depth, above: none }
+  }
+}
+
+fn answer_for(kind: Kind, tenure: TenureStatus, rest: Rest, room: Room, rules: Rules) -> Answer {
+  space = rules.space(kind)
+  waits_for_rest = kind is :coffin or not rules.ashes_during_rest
+
+  var obstacles = List<Obstacle>()
+  if tenure is not :current { obstacles.push(:tenure) }
+  if waits_for_rest and rest is :running(_, _) { obstacles.push(:rest) }
+  if room.depth < space.height or room.depth - space.height < space.cover { obstacles.push(:depth) }
+
+  if obstacles.is_empty() { :yes(room.depth) } else { :no(obstacles) }
+}
+
+pub fn assess(listing: Listing, burials: [Burial], rules: Rules, date: Date) -> Assessment {
+  claim every kind: Kind {
+    (result.answer(kind) is :yes(_)) == can_take(kind, listing, burials, rules, date)
+  }
+
+  // A burial at the depth that's offered disturbs nobody, and has its soil above it.
+  claim every kind: Kind {
+    if result.answer(kind) is :yes(base) {
+      is_clear_to(base, listing, burials, rules) and base >= depth_needed(kind, rules)
+    }
+  }
+
+  // A refusal gives every reason that applies, and no other.
+  claim every kind: Kind {
+    if result.answer(kind) is :no(obstacles) {
+      obstacles.has(:tenure) == not listing.tenure.covers(date)
+        and obstacles.has(:rest)
+          == not (has_rested(burials, rules, date) or (kind is :ashes and rules.ashes_during_rest))
+        and obstacles.has(:depth)
+          == not is_clear_to(depth_needed(kind, rules), listing, burials, rules)
+    }
+  }
+
+  tenure = listing.tenure.status(date)
+  rest = rest_on(date, burials, rules)
+  room = room_in(listing, burials, rules)
+  Assessment {
+    listing,
+    tenure,
+    rest,
+    room,
+    coffin: answer_for(:coffin, tenure, rest, room, rules),
+    ashes: answer_for(:ashes, tenure, rest, room, rules),
+  }
+}

@@ -1,0 +1,61 @@
+import ./cemetery { Depth, Space }
+import ./samples { ashes, coffin, day, dug_to, usual_rules }
+
+// Returns the answers for a coffin and for ashes.
+fn answers(
+  dug_depth: Depth,
+  burials: [Burial],
+  date: Str = "2027-03-01",
+  rules: Rules = usual_rules,
+) -> (Answer, Answer) {
+  assessment = assess(dug_to(dug_depth), burials, rules, day(date))
+  (assessment.coffin, assessment.ashes)
+}
+
+test "an empty grave takes whatever fits, to the centimetre" {
+  expect answers(150, []) == (:yes(150), :yes(150))
+  expect answers(149, []) == (:no([:depth]), :yes(149))
+  expect answers(75, []) == (:no([:depth]), :yes(75))
+  expect answers(74, []) == (:no([:depth]), :no([:depth]))
+}
+
+test "a new burial goes above the shallowest remains" {
+  expect answers(300, [coffin("1990-01-01", 210)]) == (:yes(150), :yes(150))
+  expect answers(300, [coffin("1990-01-01", 209)]) == (:no([:depth]), :yes(149))
+  expect answers(300, [ashes("1995-01-01", 75), coffin("1990-01-01", 300)])
+    == (:no([:depth]), :no([:depth]))
+}
+
+test "each coffin restarts the rest, in whatever order they're listed" {
+  first = coffin("1985-01-01", 300)
+  second = coffin("2007-03-02", 240)
+  burials = each([first, second], [second, first])
+  expect answers(300, burials, "2027-03-01") == (:no([:rest]), :yes(180))
+  expect answers(300, burials, "2027-03-02") == (:yes(180), :yes(180))
+}
+
+test "ashes never start or restart a rest" {
+  expect answers(300, [ashes("2027-02-28", 300)]) == (:yes(270), :yes(270))
+  expect answers(300, [coffin("1990-01-01", 300), ashes("2027-02-28", 240)])
+    == (:yes(210), :yes(210))
+}
+
+test "the local rules may make ashes wait for the rest too" {
+  rules = Rules { ..usual_rules, ashes_during_rest: false }
+  expect answers(300, [coffin("2020-01-01", 300)], rules: rules) == (:no([:rest]), :no([:rest]))
+  expect answers(300, [coffin("1990-01-01", 300)], rules: rules) == (:yes(240), :yes(240))
+}
+
+test "a refusal gives all of its reasons" {
+  expect answers(300, [], "2060-01-01") == (:no([:tenure]), :no([:tenure]))
+  expect answers(180, [coffin("2050-01-01", 180)], "2060-01-01")
+    == (:no([:tenure, :rest, :depth]), :no([:tenure]))
+}
+
+test "the largest numbers don't overflow" {
+  most = Int.max_value()
+  rules = Rules { ..usual_rules, coffin: Space { height: most, cover: most }, rest_years: most }
+  expect answers(most, [coffin("1990-01-01", 1)], rules: rules)
+    == (:no([:rest, :depth]), :no([:depth]))
+  expect answers(most, [], rules: rules) == (:no([:depth]), :yes(most))
+}
