@@ -20,8 +20,8 @@ pub fn Rules.space(self, kind: Kind) -> Space {
   }
 }
 
-// A row of the graves file.
-pub data Listing { line: Size, dug_depth: Depth, tenure: Tenure }
+// A row of the graves file. `burial_count` is none if the file has no such column.
+pub data Listing { line: Size, dug_depth: Depth, tenure: Tenure, burial_count: Int? = none }
 
 // A row of the burials file. `depth` is to the base of the coffin or urn.
 pub data Burial { line: Size, kind: Kind, date: Date, depth: Depth }
@@ -31,4 +31,17 @@ pub fn Burial.top(self, rules: Rules) -> Int {
   claim result == @depth - if @kind is :coffin { rules.coffin.height } else { rules.ashes.height }
 
   @depth - rules.space(@kind).height
+}
+
+pub type RecordFile = graves | burials
+
+// A cell that's blank, or that doesn't hold what its column should.
+pub data BadCell { file: RecordFile, line: Size, column: Text, text: Text, expected: Text }
+
+// All that the files say about one grave. A row with a bad cell appears only in `bad_cells`.
+pub data Grave {
+  name: Text,
+  listings: List<Listing> = [],
+  burials: List<Burial> = [],
+  bad_cells: List<BadCell> = [],
 }
