@@ -1,0 +1,45 @@
+// The harm that must never happen, stated from a family's side. These claims deliberately use none
+// of the terms in which the rules themselves are claimed.
+import time { Date }
+import ./cemetery { Burial, Grave, Rules }
+import ./review { Verdict, judge }
+
+spec fn offers_coffin(verdict: Verdict) -> Bool {
+  verdict is :assessed(assessment) and assessment.coffin is :yes(_)
+}
+
+spec fn offers_ashes(verdict: Verdict) -> Bool {
+  verdict is :assessed(assessment) and assessment.ashes is :yes(_)
+}
+
+pub proof fn nothing_is_offered_without_the_right_to_bury(grave: Grave, rules: Rules, date: Date) {
+  spec verdict = judge(grave, rules, date)
+  claim if offers_coffin(verdict) or offers_ashes(verdict) {
+    grave.bad_cells.size == 0 and grave.listings.size == 1 and every listing in grave.listings {
+      date >= listing.tenure.start and if listing.tenure.end is :last_day(last) { date <= last }
+    }
+  }
+}
+
+pub proof fn no_coffin_is_disturbed_early(grave: Grave, rules: Rules, date: Date) {
+  claim if offers_coffin(judge(grave, rules, date)) {
+    every burial in grave.burials {
+      if burial.kind is :coffin {
+        time.days_between(burial.date, date) >= 365 * rules.rest_years
+      }
+    }
+  }
+}
+
+pub proof fn no_remains_are_dug_into(grave: Grave, rules: Rules, date: Date) {
+  claim if judge(grave, rules, date) is :assessed(assessment) {
+    every answer in [assessment.coffin, assessment.ashes] {
+      if answer is :yes(base) {
+        every burial in grave.burials {
+          base + (if burial.kind is :coffin { rules.coffin.height } else { rules.ashes.height })
+            <= burial.depth
+        }
+      }
+    }
+  }
+}
