@@ -13,6 +13,16 @@ pub const usual_rules = Rules {
   ashes_during_rest: true,
 }
 
+pub const usual_rules_text = """
+  rule,value
+  coffin_height_cm,60
+  coffin_cover_cm,90
+  ashes_height_cm,30
+  ashes_cover_cm,45
+  rest_years,20
+  ashes_during_rest,yes
+  """
+
 // A grave whose tenure runs from 1980 to the end of 2059.
 pub fn dug_to(dug_depth: Depth) -> Listing {
   tenure = Tenure { start: day("1980-01-01"), end: :last_day(day("2059-12-31")) }

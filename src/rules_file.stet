@@ -1,0 +1,53 @@
+// Reads the local rules. None has a default, since a guess could approve what a cemetery forbids.
+import ./cemetery { Rules, Space }
+import ./sheet { BadFile }
+
+type Rule =
+  | coffin_height_cm
+  | coffin_cover_cm
+  | ashes_height_cm
+  | ashes_cover_cm
+  | rest_years
+  | ashes_during_rest
+
+type Values { by_rule: Map<Rule, Text> }
+
+fn Values.text(self, rule: Rule) -> Str {
+  @by_rule.get(rule) else fail BadFile { message: "the rule {rule.name} is missing" }
+}
+
+fn Values.number(self, rule: Rule, least: Int) -> Int {
+  claim if succeeds { result >= least }
+
+  if sheet.whole_number(@text(rule)) is some(number) and number >= least { return number }
+  fail BadFile { message: "{rule.name} has to be a whole number, {least} or more" }
+}
+
+fn Values.space(self, height: Rule, cover: Rule) -> Space {
+  Space { height: @number(height, least: 1), cover: @number(cover, least: 0) }
+}
+
+fn Values.yes_or_no(self, rule: Rule) -> Bool {
+  match @text(rule).lower_ascii() {
+    "yes" => true
+    "no" => false
+    else => fail BadFile { message: "{rule.name} has to be yes or no" }
+  }
+}
+
+pub fn read(text: Str) -> Rules {
+  var values = Values { by_rule: Map() }
+  sheet.each_row(text, ["rule", "value"], row => {
+    name = row.cell("rule")
+    rule = Rule.from_name(name.lower_ascii()) else fail row.error("there's no rule \"{name}\"")
+    if values.by_rule.has(rule) { fail row.error("{rule.name} is given twice") }
+    values.by_rule[rule] = row.cell("value")
+  })
+
+  Rules {
+    coffin: values.space(:coffin_height_cm, :coffin_cover_cm),
+    ashes: values.space(:ashes_height_cm, :ashes_cover_cm),
+    rest_years: values.number(:rest_years, least: 0),
+    ashes_during_rest: values.yes_or_no(:ashes_during_rest),
+  }
+}

@@ -1,0 +1,39 @@
+import ./samples { usual_rules, usual_rules_text }
+
+// Returns the error for the usual rules with one change.
+fn error_after(from: Str, to: Str) -> Text {
+  _ = read(usual_rules_text.replace(from, to)) catch e { return e.message }
+  "no error"
+}
+
+test "each rule reaches its own field" {
+  expect read(usual_rules_text) == usual_rules
+  expect read(usual_rules_text.replace("yes", "no"))
+    == Rules { ..usual_rules, ashes_during_rest: false }
+}
+
+test "a file may be as a spreadsheet saves it" {
+  saved = usual_rules_text.upper_ascii().replace(",", " , ").replace("\n", "\r\n")
+  expect read("\u{feff}{saved}\r\n,\r\n") == usual_rules
+}
+
+test "every rule is given exactly once" {
+  expect error_after("rest_years,20\n", "") == "the rule rest_years is missing"
+  expect error_after("rest_years,20", "rest_years,20\nrest_years,2")
+    == "line 7: rest_years is given twice"
+  expect error_after("rest_years", "rest_months") == "line 6: there's no rule \"rest_months\""
+}
+
+test "a value has to fit its rule" {
+  expect error_after("60", each("0", "0.6", "", "-60", "60cm", "9223372036854775808"))
+    == "coffin_height_cm has to be a whole number, 1 or more"
+  expect error_after("90", "-1") == "coffin_cover_cm has to be a whole number, 0 or more"
+  expect error_after("90", "0") == "no error"
+  expect error_after("yes", "maybe") == "ashes_during_rest has to be yes or no"
+}
+
+test "a file that isn't a table of rules is refused" {
+  expect read("") fails BadFile { message: "the header has no rule column" }
+  expect error_after("value", "amount") == "the header has no value column"
+  expect error_after("60", "0,6") == "line 2: a row has a different number of cells than the header"
+}
