@@ -23,6 +23,9 @@ pub const usual_rules_text = """
   ashes_during_rest,yes
   """
 
+pub const graves_header = "grave,dug_depth_cm,tenure_start,tenure_end\n"
+pub const burials_header = "grave,kind,date,depth_cm\n"
+
 // A grave whose tenure runs from 1980 to the end of 2059.
 pub fn dug_to(dug_depth: Depth) -> Listing {
   tenure = Tenure { start: day("1980-01-01"), end: :last_day(day("2059-12-31")) }
