@@ -1,0 +1,102 @@
+// Words the reasons for a verdict, as lines for a clerk to read.
+import ./cemetery { BadCell, Burial, Kind, Rules }
+import ./eligibility { Answer, Assessment, Obstacle, Rest }
+import ./review { Problem, Verdict }
+
+fn burial_text(burial: Burial) -> Text {
+  "the {burial.kind.name} of {burial.date} at {burial.depth} cm (burials line {burial.line})"
+}
+
+fn lines_text(lines: [Size]) -> Text {
+  numbers = lines.map(line => "{line}").join(", ")
+  if lines.size == 1 { "line {numbers}" } else { "lines {numbers}" }
+}
+
+fn bad_cell_text(cell: BadCell) -> Text {
+  fault = if cell.text.is_empty() { "missing" } else { "\"{cell.text}\", not {cell.expected}" }
+  "{cell.column} is {fault} ({cell.file.name} line {cell.line})"
+}
+
+fn problem_text(problem: Problem) -> Text {
+  match problem {
+    :bad_cell(cell) => bad_cell_text(cell)
+    :not_listed(lines) if lines.is_empty() => "it isn't in the graves file"
+    :not_listed(lines) => "it isn't in the graves file, but is on burials {lines_text(lines)}"
+    :listed_again(lines) => "it's listed more than once (graves {lines_text(lines)})"
+    :tenure_backward(line, start, last) =>
+      "the tenure ends on {last}, before it starts on {start} (graves line {line})"
+    :wrong_count(line, stated, found) =>
+      "burial_count is {stated} (graves line {line}), but the burials file has {found}"
+    :below_dug_depth(burial, dug_depth) =>
+      "deeper than the dug depth of {dug_depth} cm: {burial_text(burial)}"
+    :above_ground(burial) => "too shallow to be wholly underground: {burial_text(burial)}"
+    :after_proposed_date(burial) => "dated after the proposed date: {burial_text(burial)}"
+    :after_tenure(burial, last) => "dated after the tenure ended on {last}: {burial_text(burial)}"
+    :overlap(a, b) => "{burial_text(a)} overlaps {burial_text(b)}"
+    :beneath_earlier(later, earlier) =>
+      "buried later but deeper: {burial_text(later)} is beneath {burial_text(earlier)}"
+  }
+}
+
+fn tenure_text(assessment: Assessment) -> Text {
+  match assessment.tenure {
+    :starts(start) => "doesn't start until {start}"
+    :ended(last) => "ended on {last}"
+    :current => match assessment.listing.tenure.end {
+      :perpetual => "current, and perpetual"
+      :last_day(last) => "current, and its last day is {last}"
+    }
+  }
+}
+
+fn rest_text(rest: Rest) -> Text {
+  match rest {
+    :no_coffin => "none, as no coffin is on record"
+    :over(buried, since) => "over since {since}, for the coffin of {buried}"
+    :running(buried, some(first)) => "not over until {first}, for the coffin of {buried}"
+    :running(buried, none) => "not over until after the year 9999, for the coffin of {buried}"
+  }
+}
+
+fn depth_text(assessment: Assessment) -> Text {
+  free = "{assessment.room.depth} cm free of {assessment.listing.dug_depth} cm dug"
+  match assessment.room.above {
+    some(burial) => "{free}, above {burial_text(burial)}"
+    none => "{free}, as no burial is on record"
+  }
+}
+
+// The sum of two rules may not fit in an Int.
+fn least_depth(kind: Kind, rules: Rules) -> i128 {
+  space = rules.space(kind)
+  i128(space.height) + space.cover
+}
+
+fn obstacle_text(obstacle: Obstacle, least: i128) -> Text {
+  match obstacle {
+    :tenure => "the tenure isn't current"
+    :rest => "the rest isn't over"
+    :depth => "too little depth, as {least} cm is needed"
+  }
+}
+
+fn answer_text(answer: Answer, least: i128) -> Text {
+  match answer {
+    :yes(base) if base == least => "yes, at a depth of {base} cm"
+    :yes(base) => "yes, at a depth of {least} to {base} cm"
+    :no(obstacles) => "no: " + obstacles.map(obstacle => obstacle_text(obstacle, least)).join("; ")
+  }
+}
+
+pub fn lines(verdict: Verdict, rules: Rules) -> List<Text> {
+  match verdict {
+    :review(problems) => problems.map(problem => "- {problem_text(problem)}")
+    :assessed(assessment) => [
+      "Coffin  {answer_text(assessment.coffin, least_depth(:coffin, rules))}",
+      "Ashes   {answer_text(assessment.ashes, least_depth(:ashes, rules))}",
+      "Tenure  {tenure_text(assessment)}",
+      "Rest    {rest_text(assessment.rest)}",
+      "Depth   {depth_text(assessment)}",
+    ]
+  }
+}
