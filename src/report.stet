@@ -1,0 +1,83 @@
+// Lays out the report: the rules that were applied, an entry for each grave, and the totals.
+import printf
+import time { Date }
+import ./cemetery { Grave, Rules }
+import ./eligibility { can_take }
+import ./reasons
+import ./review { Verdict, is_sound, judge }
+
+table Outcome | label: Str {
+  either      | "coffin or ashes"
+  coffin_only | "coffin only"
+  ashes_only  | "ashes only"
+  neither     | "neither"
+  review      | "needs review"
+}
+
+table outcome_for(takes_coffin: Bool, takes_ashes: Bool) -> Outcome {
+  true  | true  => :either
+  true  | false => :coffin_only
+  false | true  => :ashes_only
+  false | false => :neither
+}
+
+fn outcome_of(verdict: Verdict) -> Outcome {
+  match verdict {
+    :review(_) => :review
+    :assessed(answers) => outcome_for(answers.coffin is :yes(_), answers.ashes is :yes(_))
+  }
+}
+
+// The outcome that heads a grave's entry is the one that the rules give.
+pub proof fn the_outcome_follows_the_rules(grave: Grave, rules: Rules, date: Date) {
+  spec outcome = outcome_of(judge(grave, rules, date))
+  claim (outcome is :review) == not is_sound(grave, rules, date)
+  claim if is_sound(grave, rules, date) {
+    (outcome is :either | :coffin_only)
+        == can_take(:coffin, grave.listings[0], grave.burials, rules, date)
+      and (outcome is :either | :ashes_only)
+        == can_take(:ashes, grave.listings[0], grave.burials, rules, date)
+  }
+}
+
+fn heading(rules: Rules, date: Date) -> Text {
+  rest = rules.rest_years.with_noun("year", "years")
+  ashes = if rules.ashes_during_rest { "may" } else { "may not" }
+  """
+    Grave reuse report for a burial on {date}
+    A coffin takes {rules.coffin.height} cm, with {rules.coffin.cover} cm of soil above.
+    Ashes take {rules.ashes.height} cm, with {rules.ashes.cover} cm of soil above.
+    A coffin rests for {rest}. Ashes {ashes} be added during a rest.
+
+    """
+}
+
+// Names and cells come from the files, so a line break in one mustn't forge a line of the report.
+fn add_line(edit report: Text, line: Str) {
+  report.add(printf.replace_control_chars(line))
+  report.add("\n")
+}
+
+fn totals(outcomes: [Outcome]) -> Text {
+  var counts = List<Text>()
+  for outcome in Outcome.all {
+    counts.push("{outcome.label}: {outcomes.count(each => each == outcome)}")
+  }
+
+  "{outcomes.size.with_noun("grave", "graves")} ({counts.join(", ")})"
+}
+
+pub fn text(graves: [Grave], rules: Rules, date: Date) -> Text {
+  var report = heading(rules, date), outcomes = List<Outcome>()
+  for grave in graves {
+    verdict = judge(grave, rules, date)
+    outcome = outcome_of(verdict)
+    outcomes.push(outcome)
+
+    report.add("\n")
+    add_line(edit report, "{grave.name}: {outcome.label.upper_ascii()}")
+    for line in reasons.lines(verdict, rules) { add_line(edit report, "  {line}") }
+  }
+
+  report + "\n{totals(outcomes)}\n"
+}
