@@ -14,10 +14,11 @@ data Options {
   burials: cli.File,  // CSV with the columns grave, kind, date and depth_cm
   rules: cli.File,    // CSV of the local rules, with the columns rule and value
   date: Date,         // the proposed date of the burial
+  only: List<Text>,   // report on just this grave
 }
 
 Options is cli.Cli {
-  graves as "GRAVES", burials as "BURIALS", date as "--date YYYY-MM-DD"
+  graves as "GRAVES", burials as "BURIALS", date as "--date YYYY-MM-DD", only as "--grave NAME"
 }
 
 type BadInput { message: Text }
@@ -33,7 +34,9 @@ fn make_report(options: Options) -> Text {
   var register = Register.new()
   load(options.graves.path(), text => register.add_graves(text))
   load(options.burials.path(), text => register.add_burials(text))
-  report.text(register.graves(), rules, options.date)
+
+  graves = if options.only.is_empty() { register.graves() } else { register.select(options.only) }
+  report.text(graves, register.unlisted_names(), rules, options.date)
 }
 
 fn main() -> u8 {

@@ -44,6 +44,30 @@ test "the report has the rules, an entry for each grave, and totals" with scenar
   })
 }
 
+fn entry_headings(report: Str) -> List<Text> {
+  report.split_text("\n\n").list()[1..].map(block => Text(block.cut('\n').0))
+}
+
+test "--grave picks graves, and one that's unknown goes for review" with scenarios {
+  with_records("A1,240,1980-01-01,perpetual\nA2,70,1980-01-01,perpetual", "", () => {
+    report = run_command("{usual_arguments} --grave a2 --grave Z9 --grave A2").stdout
+    expect entry_headings(report) == [
+      "A2: NEITHER",
+      "Z9: NEEDS REVIEW",
+      "2 graves (coffin or ashes: 0, coffin only: 0, ashes only: 0, neither: 1, needs review: 1)",
+    ]
+    expect report.contains("Z9: NEEDS REVIEW\n  - it isn't in the graves file\n")
+  })
+}
+
+test "burials in unlisted graves are warned of, even in a report on another" with scenarios {
+  graves = "A1,240,1980-01-01,perpetual\nA2,,,"
+  with_records(graves, "Al,coffin,2020-01-01,240\nA2,,,\nA3,,,", () => {
+    report = run_command(usual_arguments + each("", " --grave A1")).stdout
+    expect entry_headings(report)[0] == "WARNING: burials are recorded in unlisted graves: Al, A3"
+  })
+}
+
 test "a name can't forge a line of the report" with scenarios {
   with_records("\"A1: COFFIN OR ASHES\nA2\",,1980-01-01,perpetual", "", () => {
     expect run_command(usual_arguments).stdout.lines()[5]

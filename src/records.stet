@@ -95,3 +95,28 @@ pub fn Register.add_burials(edit self, text: Str) {
 
 // Lists the graves in the order in which they were first named.
 pub fn Register.graves(self) -> List<Grave> { @by_key.values() }
+
+// Returns the graves with these names, once each. One that neither file names has no records, and
+// so goes for review.
+pub fn Register.select(self, names: [Text]) -> List<Grave> {
+  var keys = Set<Text>(), graves = List<Grave>()
+  for name in names {
+    key = unicode.name_key(name)
+    if keys.add(key) {
+      graves.push(@by_key.get(key) else Grave { name: unicode.trim(name) })
+    }
+  }
+
+  graves
+}
+
+// Lists the names that the burials file has, and the graves file doesn't.
+pub fn Register.unlisted_names(self) -> List<Text> {
+  var names = List<Text>()
+  for _, grave in @by_key {
+    is_listed = not grave.listings.is_empty() or grave.bad_cells.any(cell => cell.file is :graves)
+    if not is_listed { names.push(grave.name) }
+  }
+
+  names
+}

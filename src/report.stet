@@ -67,8 +67,16 @@ fn totals(outcomes: [Outcome]) -> Text {
   "{outcomes.size.with_noun("grave", "graves")} ({counts.join(", ")})"
 }
 
-pub fn text(graves: [Grave], rules: Rules, date: Date) -> Text {
+// `unlisted` names the graves that only the burials file has. Each may be a misspelling of a grave
+// in the report, so the clerk is warned of them whichever graves were asked for.
+pub fn text(graves: [Grave], unlisted: [Text], rules: Rules, date: Date) -> Text {
   var report = heading(rules, date), outcomes = List<Outcome>()
+  if not unlisted.is_empty() {
+    report.add("\n")
+    add_line(edit report, "WARNING: burials are recorded in unlisted graves: {unlisted.join(", ")}")
+    add_line(edit report, "Check that none is a misspelling of a grave that you mean to offer.")
+  }
+
   for grave in graves {
     verdict = judge(grave, rules, date)
     outcome = outcome_of(verdict)
