@@ -61,7 +61,7 @@ fn add_line(edit report: Text, line: Str) {
 fn totals(outcomes: [Outcome]) -> Text {
   var counts = List<Text>()
   for outcome in Outcome.all {
-    counts.push("{outcome.label}: {outcomes.count(each => each == outcome)}")
+    counts.push("{outcome.label}: {outcomes.count(each => each == outcome).with_commas()}")
   }
 
   "{outcomes.size.with_noun("grave", "graves")} ({counts.join(", ")})"

@@ -1,0 +1,39 @@
+#!/bin/sh
+# Runs the built program on a very large cemetery, and on one very crowded grave.
+set -eu
+
+cat > rules.csv <<END
+rule,value
+coffin_height_cm,60
+coffin_cover_cm,90
+ashes_height_cm,30
+ashes_cover_cm,45
+rest_years,20
+ashes_during_rest,yes
+END
+
+expect_totals() {
+  "$PROGRAM" graves.csv burials.csv --rules rules.csv --date 2027-03-01 > out
+  [ "$(tail -n 1 out)" = "$1" ] || { echo "expected '$1', but got '$(tail -n 1 out)'"; exit 1; }
+}
+
+awk 'BEGIN {
+  print "grave,dug_depth_cm,tenure_start,tenure_end" > "graves.csv"
+  print "grave,kind,date,depth_cm" > "burials.csv"
+  for (i = 0; i < 500000; i++) {
+    print "G" i ",300,1950-01-01," (i % 4 == 0 ? "2020-01-01" : "perpetual") > "graves.csv"
+    print "G" i ",coffin,1960-01-01," (i % 4 == 1 ? "" : "300") > "burials.csv"
+    print "G" i ",coffin," (i % 4 == 2 ? "2015" : "1990") "-01-01,240" > "burials.csv"
+  }
+}'
+expect_totals '500,000 graves (coffin or ashes: 125,000, coffin only: 0, ashes only: 125,000, neither: 125,000, needs review: 125,000)'
+
+awk 'BEGIN {
+  print "grave,dug_depth_cm,tenure_start,tenure_end" > "graves.csv"
+  print "garden,300,1950-01-01,perpetual\nmuddle,300,1950-01-01,perpetual" > "graves.csv"
+  print "grave,kind,date,depth_cm" > "burials.csv"
+  for (i = 0; i < 100000; i++) {
+    print "garden,ashes,1990-01-01,120\nmuddle,coffin,1990-01-01,300" > "burials.csv"
+  }
+}'
+expect_totals '2 graves (coffin or ashes: 0, coffin only: 0, ashes only: 1, neither: 0, needs review: 1)'
