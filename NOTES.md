@@ -35,3 +35,7 @@ The spec leaves these open. Each has the answer that the program gives today.
 - Past burials aren't judged by today's rest period or soil cover, since the rules may have changed.
 - A grave's contradictions are looked for once it's listed exactly once and all its cells can be
   read, so mending one problem may bring up another.
+- The records don't give a past burial's height, so it's taken from today's rules. Two coffins that
+  lie closer than that, or an urn inside a coffin's depth, go for review as an overlap.
+- A review lists at most one overlap or out-of-order burial for each coffin.
+- A grave that `--grave` names and neither file has goes for review.
