@@ -2,6 +2,7 @@
 // of the terms in which the rules themselves are claimed.
 import time { Date }
 import ./cemetery { Burial, Grave, Rules }
+import ./periods { Years, has_lain }
 import ./review { Verdict, judge }
 
 spec fn offers_coffin(verdict: Verdict) -> Bool {
@@ -21,6 +22,10 @@ pub proof fn nothing_is_offered_without_the_right_to_bury(grave: Grave, rules: R
   }
 }
 
+proof fn a_year_has_365_days(buried: Date, years: Years, date: Date) {
+  claim if has_lain(buried, years, date) { time.days_between(buried, date) >= 365 * years }
+}
+
 pub proof fn no_coffin_is_disturbed_early(grave: Grave, rules: Rules, date: Date) {
   claim if offers_coffin(judge(grave, rules, date)) {
     every burial in grave.burials {
@@ -28,6 +33,14 @@ pub proof fn no_coffin_is_disturbed_early(grave: Grave, rules: Rules, date: Date
         time.days_between(burial.date, date) >= 365 * rules.rest_years
       }
     }
+  }
+
+  prove every burial in grave.burials {
+    if has_lain(burial.date, rules.rest_years, date) {
+      time.days_between(burial.date, date) >= 365 * rules.rest_years
+    }
+  } by {
+    a_year_has_365_days(burial.date, rules.rest_years, date)
   }
 }
 

@@ -2,6 +2,7 @@
 import time { Date }
 import ./cemetery { BadCell, Burial, Grave, Listing, Rules }
 import ./eligibility { Assessment, assess }
+import ./periods { Tenure }
 
 pub type Problem =
   | bad_cell(BadCell)
@@ -55,8 +56,78 @@ pub spec fn is_sound(grave: Grave, rules: Rules, date: Date) -> Bool {
     and is_stacked(grave.burials, rules)
 }
 
+// Whether a problem is a real fault in a grave's listing, and quotes that listing.
+spec fn is_listing_fault(problem: Problem, listing: Listing, burial_count: Int) -> Bool {
+  match problem {
+    :tenure_backward(line, start, last) => line == listing.line
+      and listing.tenure == Tenure { start, end: :last_day(last) }
+      and last < start
+    :wrong_count(line, stated, found) => line == listing.line
+      and listing.burial_count == stated
+      and found == burial_count
+      and stated != found
+    else => false
+  }
+}
+
+// Whether a problem is a real fault in one of these burials. A Burial holds its own line.
+spec fn is_burial_fault(
+  problem: Problem,
+  burials: [Burial],
+  listing: Listing,
+  rules: Rules,
+  date: Date,
+) -> Bool {
+  match problem {
+    :below_dug_depth(burial, dug_depth) =>
+      burials.has(burial) and dug_depth == listing.dug_depth and burial.depth > dug_depth
+    :above_ground(burial) => burials.has(burial) and burial.top(rules) < 0
+    :after_proposed_date(burial) => burials.has(burial) and burial.date > date
+    :after_tenure(burial, last) =>
+      burials.has(burial) and listing.tenure.end == :last_day(last) and burial.date > last
+    else => false
+  }
+}
+
+// Whether `a` and `b` are two different rows, of which at least one is a coffin.
+spec fn are_coffin_and_other(a: Burial, b: Burial, burials: [Burial]) -> Bool {
+  (a.kind is :coffin or b.kind is :coffin) and any i in 0..burials.size {
+    any j in 0..burials.size { i != j and burials[i] == a and burials[j] == b }
+  }
+}
+
+spec fn is_stacking_fault(problem: Problem, burials: [Burial], rules: Rules) -> Bool {
+  match problem {
+    :overlap(a, b) =>
+      are_coffin_and_other(a, b, burials) and a.top(rules) < b.depth and b.top(rules) < a.depth
+    :beneath_earlier(later, earlier) => are_coffin_and_other(later, earlier, burials)
+      and later.date > earlier.date
+      and later.top(rules) >= earlier.depth
+    else => false
+  }
+}
+
+// Whether a problem is true of a grave, down to each line, date and depth that it quotes. A row
+// that couldn't be read might be a listing or a burial, so then no other problem is certain.
+spec fn is_true_of(problem: Problem, grave: Grave, rules: Rules, date: Date) -> Bool {
+  if problem is :bad_cell(cell) { return grave.bad_cells.has(cell) }
+  grave.bad_cells.size == 0 and match problem {
+    :not_listed(lines) =>
+      grave.listings.size == 0 and lines == grave.burials.map(burial => burial.line)
+    :listed_again(lines) =>
+      grave.listings.size > 1 and lines == grave.listings.map(listing => listing.line)
+    else => grave.listings is [listing]
+      and (is_listing_fault(problem, listing, grave.burials.size)
+        or is_burial_fault(problem, grave.burials, listing, rules, date)
+        or is_stacking_fault(problem, grave.burials, rules))
+  }
+}
+
 fn listing_problems(listing: Listing, burial_count: Size) -> List<Problem> {
   claim result.is_empty() == listing_is_sound(listing, burial_count)
+  claim every problem: Problem {
+    result.has(problem) == is_listing_fault(problem, listing, burial_count)
+  }
 
   var problems = List<Problem>()
   if listing.tenure.end is :last_day(last) and last < listing.tenure.start {
@@ -73,6 +144,9 @@ fn listing_problems(listing: Listing, burial_count: Size) -> List<Problem> {
 fn burial_problems(burials: [Burial], listing: Listing, rules: Rules, date: Date) -> List<Problem> {
   claim result.is_empty()
     == every burial in burials { burial_is_sound(burial, listing, rules, date) }
+  claim every problem: Problem {
+    result.has(problem) == is_burial_fault(problem, burials, listing, rules, date)
+  }
 
   var problems = List<Problem>()
   for burial in burials {
@@ -109,6 +183,7 @@ spec fn has_no_clash(burials: [Burial], at: Int, rules: Rules) -> Bool {
 fn first_clash(burials: [Burial], at: Size, rules: Rules) -> Problem? {
   require at < burials.size
   claim (result is none) == has_no_clash(burials, at, rules)
+  claim if result is some(problem) { is_stacking_fault(problem, burials, rules) }
 
   if burials[at].kind is :ashes { return none }
   for j, other in burials {
@@ -122,6 +197,7 @@ fn first_clash(burials: [Burial], at: Size, rules: Rules) -> Problem? {
 // Gives at most one problem for each coffin, so that a muddled grave can't swamp the report.
 fn stacking_problems(burials: [Burial], rules: Rules) -> List<Problem> {
   claim result.is_empty() == is_stacked(burials, rules)
+  claim every problem in result { is_stacking_fault(problem, burials, rules) }
 
   var problems = List<Problem>()
   for at in 0..burials.size {
@@ -150,6 +226,18 @@ fn problems_in(grave: Grave, rules: Rules, date: Date) -> List<Problem> {
 pub fn judge(grave: Grave, rules: Rules, date: Date) -> Verdict {
   claim (result is :assessed(_)) == is_sound(grave, rules, date)
   claim if result is :review(problems) { problems.size > 0 }
+  claim if result is :review(problems) {
+    every problem in problems { is_true_of(problem, grave, rules, date) }
+  }
+
+  // No true problem is left out, except that a coffin's clashes are cut down to one.
+  claim every problem: Problem {
+    if is_true_of(problem, grave, rules, date)
+        and problem is not :overlap(_, _) | :beneath_earlier(_, _) {
+      result is :review(problems) and problems.has(problem)
+    }
+  }
+
   claim if result is :assessed(assessment) {
     assessment == assess(grave.listings[0], grave.burials, rules, date)
   }
