@@ -62,8 +62,50 @@ pub spec fn can_take(
     and is_clear_to(depth_needed(kind, rules), listing, burials, rules)
 }
 
+spec fn is_latest_coffin(buried: Date, burials: [Burial]) -> Bool {
+  (any burial in burials { burial.kind is :coffin and burial.date == buried })
+    and every burial in burials { burial.kind is :ashes or burial.date <= buried }
+}
+
+// Whether every coffin has rested on `first` and on each later day, and on no earlier one.
+spec fn is_first_day_after_rest(first: Date, burials: [Burial], rules: Rules) -> Bool {
+  every day: Date { has_rested(burials, rules, day) == (day >= first) }
+}
+
+// Whether all that a Rest says is true of these burials on `date`.
+spec fn Rest.is_true_of(self, burials: [Burial], rules: Rules, date: Date) -> Bool {
+  match self {
+    :no_coffin => every burial in burials { burial.kind is :ashes }
+    :over(buried, since) => is_latest_coffin(buried, burials)
+      and is_first_day_after_rest(since, burials, rules)
+      and since <= date
+    :running(buried, some(first)) => is_latest_coffin(buried, burials)
+      and is_first_day_after_rest(first, burials, rules)
+      and date < first
+    :running(buried, none) => is_latest_coffin(buried, burials)
+      and every day: Date { not has_rested(burials, rules, day) }
+  }
+}
+
+// Whether a Room is all of the clear ground, and names what lies under it.
+spec fn Room.is_true_of(self, listing: Listing, burials: [Burial], rules: Rules) -> Bool {
+  is_clear_to(@depth, listing, burials, rules) and match @above {
+    some(burial) => burials.has(burial) and burial.top(rules) == @depth
+    none => @depth == listing.dug_depth
+  }
+}
+
+// The shallowest depth for the base of a new burial. The sum of two rules may not fit in an Int.
+pub fn least_depth(kind: Kind, rules: Rules) -> i128 {
+  claim result == depth_needed(kind, rules)
+
+  space = rules.space(kind)
+  i128(space.height) + space.cover
+}
+
 fn rest_on(date: Date, burials: [Burial], rules: Rules) -> Rest {
   claim (result is not :running(_, _)) == has_rested(burials, rules, date)
+  claim result.is_true_of(burials, rules, date)
 
   coffins = burials.filter(burial => burial.kind is :coffin)
   latest = coffins.max_by(coffin => coffin.date) else return :no_coffin
@@ -74,7 +116,7 @@ fn rest_on(date: Date, burials: [Burial], rules: Rules) -> Rest {
 }
 
 fn room_in(listing: Listing, burials: [Burial], rules: Rules) -> Room {
-  claim is_clear_to(result.depth, listing, burials, rules)
+  claim result.is_true_of(listing, burials, rules)
   claim not is_clear_to(result.depth + 1, listing, burials, rules)
 
   match burials.min_by(burial => burial.top(rules)) {
@@ -119,6 +161,14 @@ pub fn assess(listing: Listing, burials: [Burial], rules: Rules, date: Date) -> 
         and obstacles.has(:depth)
           == not is_clear_to(depth_needed(kind, rules), listing, burials, rules)
     }
+  }
+
+  // The facts that are quoted beside the answers are right, and no usable depth is held back.
+  claim result.listing == listing and result.tenure == listing.tenure.status(date)
+  claim result.rest.is_true_of(burials, rules, date)
+  claim result.room.is_true_of(listing, burials, rules)
+  claim every kind: Kind {
+    if result.answer(kind) is :yes(base) { base == result.room.depth }
   }
 
   tenure = listing.tenure.status(date)

@@ -15,6 +15,8 @@ pub spec fn Tenure.covers(self, date: Date) -> Bool {
 
 pub fn Tenure.status(self, date: Date) -> TenureStatus {
   claim (result is :current) == @covers(date)
+  claim if result is :starts(start) { start == @start and date < start }
+  claim if result is :ended(last) { @end == :last_day(last) and last < date }
 
   if date < @start { return :starts(@start) }
   match @end {

@@ -1,7 +1,8 @@
 // The harm that must never happen, stated from a family's side. These claims deliberately use none
 // of the terms in which the rules themselves are claimed.
 import time { Date }
-import ./cemetery { Burial, Grave, Rules }
+import ./cemetery { Burial, Grave, Kind, Rules }
+import ./eligibility { least_depth }
 import ./periods { Years, has_lain }
 import ./review { Verdict, judge }
 
@@ -54,5 +55,37 @@ pub proof fn no_remains_are_dug_into(grave: Grave, rules: Rules, date: Date) {
         }
       }
     }
+  }
+}
+
+// A gravedigger may pick any depth in the range that the report gives.
+pub proof fn every_offered_depth_is_safe(grave: Grave, rules: Rules, date: Date, depth: Int) {
+  claim if judge(grave, rules, date) is :assessed(assessment) {
+    every (kind, answer, space) in [
+      (Kind.coffin, assessment.coffin, rules.coffin),
+      (Kind.ashes, assessment.ashes, rules.ashes),
+    ] {
+      if answer is :yes(base) and least_depth(kind, rules) <= depth <= base {
+        depth - space.height >= space.cover
+          and (every listing in grave.listings { depth <= listing.dug_depth })
+          and every burial in grave.burials { depth <= burial.top(rules) }
+      }
+    }
+  }
+}
+
+// A family that's told to wait for the rest to end isn't then told to wait again.
+pub proof fn the_wait_ends_on_the_day_given(grave: Grave, rules: Rules, asked: Date, later: Date) {
+  claim if judge(grave, rules, asked) is :assessed(first)
+      and first.rest is :running(_, some(day_given))
+      and judge(grave, rules, later) is :assessed(second) {
+    (second.coffin is :no(obstacles) and obstacles.has(:rest)) == (later < day_given)
+  }
+}
+
+// The report says "no burial is on record" when nothing is named below the free ground.
+pub proof fn a_used_grave_is_never_called_empty(grave: Grave, rules: Rules, date: Date) {
+  claim if judge(grave, rules, date) is :assessed(assessment) {
+    (assessment.room.above is none) == (grave.burials.size == 0)
   }
 }

@@ -1,6 +1,6 @@
 // Words the reasons for a verdict, as lines for a clerk to read.
-import ./cemetery { BadCell, Burial, Kind, Rules }
-import ./eligibility { Answer, Assessment, Obstacle, Rest }
+import ./cemetery { BadCell, Burial, Rules }
+import ./eligibility { Answer, Assessment, Obstacle, Rest, least_depth }
 import ./review { Problem, Verdict }
 
 fn burial_text(burial: Burial) -> Text {
@@ -64,12 +64,6 @@ fn depth_text(assessment: Assessment) -> Text {
     some(burial) => "{free}, above {burial_text(burial)}"
     none => "{free}, as no burial is on record"
   }
-}
-
-// The sum of two rules may not fit in an Int.
-fn least_depth(kind: Kind, rules: Rules) -> i128 {
-  space = rules.space(kind)
-  i128(space.height) + space.cover
 }
 
 fn obstacle_text(obstacle: Obstacle, least: i128) -> Text {
