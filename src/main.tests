@@ -1,5 +1,7 @@
 // These tests run the real main on a simulated machine.
 import server/scenarios { CommandResult, run_command, start_command, write_file }
+import ./made_up { Cemetery }
+import ./model
 import ./samples { burials_header, graves_header, usual_rules_text }
 
 const usual_arguments = "graves.csv burials.csv --rules rules.csv --date 2027-03-01"
@@ -103,5 +105,54 @@ test "a reader that goes away ends the tool with 141" with scenarios {
     process = start_command(usual_arguments)
     process.close_output()
     expect process.wait_for_exit(1m) == 141
+  })
+}
+
+// Compares every line of the full report, and of one on a few chosen graves, with the model's.
+// Returns the full report.
+fn compare_with_model(cemetery: Cemetery) -> Text {
+  write_file("graves.csv", cemetery.graves.text)
+  write_file("burials.csv", cemetery.burials.text)
+  write_file("rules.csv", cemetery.rules.file_text())
+
+  var reports = List<Text>()
+  for asked in [List<Text>(), cemetery.asked] {
+    options = asked.map(name => " --grave '{name}'").join("")
+    result = run_command("graves.csv burials.csv --rules rules.csv --date {cemetery.date}{options}")
+    expect result.exit_code == 0 and result.stderr == ""
+
+    expected = model.report(cemetery, asked)
+    for at, line in result.stdout.lines() { expect expected.get(at) == line }
+    expect result.stdout == expected.join("\n") + "\n"
+    reports.push(result.stdout)
+  }
+
+  reports[0]
+}
+
+test "any made-up cemetery gets the model's report" (seed: Int) with scenarios {
+  with_records("", "", () => { _ = compare_with_model(made_up.cemetery(seed)) })
+}
+
+test "the made-up cemeteries bring up everything that a report can say" with scenarios {
+  set_time_limit(120s)
+  with_records("", "", () => {
+    var reports = ""
+    for seed in 0..600 { reports.add(compare_with_model(made_up.cemetery(seed))) }
+
+    phrases = """
+      : COFFIN OR ASHES|: COFFIN ONLY|: ASHES ONLY|: NEITHER|WARNING
+      the tenure isn't current|the rest isn't over|too little depth
+      doesn't start until|Tenure  ended on|and perpetual|its last day is
+      no coffin is on|over since|not over until 2|after the year 9999
+      over since 2027-03-01, for the coffin of 2012-02-29
+      not over until 2027-03-01, for the coffin of 2012-02-29
+      no burial is on|above the coffin|above the ashes
+      is missing|- dug_depth_cm|- tenure_start|- tenure_end|- burial_count is "|- kind|- date is
+      - depth_cm|on burials line 2|on burials lines|more than once|before it starts
+      but the burials file has|deeper than the dug|too shallow|after the proposed date
+      after the tenure ended|overlaps|is beneath
+      """
+    expect phrases.replace("\n", "|").split('|').filter(phrase => reports.count(phrase) < 3) == []
   })
 }

@@ -1,0 +1,269 @@
+// A slow, plain version of the whole report, which shares no code with the real one. It keeps dates
+// as text, which sorts by date, and "perpetual" sorts after every date.
+import ./made_up { Cemetery, FileRow, LocalRules }
+
+fn FileRow.cell(self, column: Str) -> Str { @cells[column].trim() }
+fn FileRow.word(self, column: Str) -> Text { @cell(column).lower_ascii() }
+fn FileRow.number(self, column: Str) -> Int { number_in(@cell(column)) }
+
+// Returns -1 for anything but digits.
+fn number_in(text: Str) -> Int { text.parse_digits(10) else -1 }
+
+fn is_date(text: Str) -> Bool {
+  [year, month, day] = text.split('-').map(part => number_in(part)) else return false
+  is_leap = year % 4 == 0 and (year % 100 != 0 or year % 400 == 0)
+  lengths = [31, if is_leap { 29 } else { 28 }, 31, 30, 31, 30, 31, 31, 30, 31, 30, 31]
+  text.size == 10 and 1 <= month <= 12 and 1 <= day <= lengths[month - 1]
+}
+
+// Returns what a column should hold, if this cell doesn't.
+fn wanted(column: Str, word: Str) -> Str? {
+  match column {
+    "dug_depth_cm" | "depth_cm" if number_in(word) < 1 => "a whole number of centimetres above 0"
+    "burial_count" if number_in(word) < 0 => "a whole number"
+    "tenure_start" | "date" if not is_date(word) => "a date (YYYY-MM-DD)"
+    "tenure_end" if not is_date(word) and word != "perpetual" => "a date (YYYY-MM-DD) or perpetual"
+    "kind" if word != "coffin" and word != "ashes" => "coffin or ashes"
+    else => none
+  }
+}
+
+fn bad_cells(file: Str, rows: [FileRow], columns: [Str]) -> List<Text> {
+  var found = List<Text>()
+  for row in rows {
+    for column in columns {
+      if row.cells.has(column) and wanted(column, row.word(column)) is some(what) {
+        fault = if row.cell(column) == "" {
+          "missing"
+        } else {
+          "\"{row.cell(column)}\", not {what}"
+        }
+
+        found.push("{column} is {fault} ({file} line {row.line})")
+      }
+    }
+  }
+
+  found
+}
+
+data Past { is_coffin: Bool, date: Text, top: Int, base: Int, words: Text }
+
+fn past_of(row: FileRow, rules: LocalRules) -> Past {
+  (kind, date, base) = (row.word("kind"), row.word("date"), row.number("depth_cm"))
+  Past {
+    is_coffin: kind == "coffin",
+    date,
+    top: base - if kind == "coffin" { rules.coffin_height } else { rules.ashes_height },
+    base,
+    words: "the {kind} of {date} at {base} cm (burials line {row.line})",
+  }
+}
+
+// Each coffin is compared with all the ashes and with the coffins before it, until one clashes.
+fn clashes(pasts: [Past]) -> List<Text> {
+  var found = List<Text>()
+  for i, a in pasts {
+    for j, b in pasts {
+      if not a.is_coffin or (b.is_coffin and j >= i) { continue }
+      if max(a.top, b.top) < min(a.base, b.base) {
+        found.push("{a.words} overlaps {b.words}")
+      } else if a.date > b.date and a.base > b.base {
+        found.push("buried later but deeper: {a.words} is beneath {b.words}")
+      } else if b.date > a.date and b.base > a.base {
+        found.push("buried later but deeper: {b.words} is beneath {a.words}")
+      } else {
+        continue
+      }
+
+      break
+    }
+  }
+
+  found
+}
+
+fn contradictions(listing: FileRow, pasts: [Past], date: Str) -> List<Text> {
+  (start, end) = (listing.word("tenure_start"), listing.word("tenure_end"))
+  dug = listing.number("dug_depth_cm")
+  place = "(graves line {listing.line})"
+  var found = List<Text>()
+  if end < start {
+    found.push("the tenure ends on {end}, before it starts on {start} {place}")
+  }
+
+  if listing.cells.has("burial_count") and listing.number("burial_count") != pasts.size {
+    stated = listing.cell("burial_count")
+    found.push("burial_count is {stated} {place}, but the burials file has {pasts.size}")
+  }
+
+  for past in pasts {
+    if past.base > dug {
+      found.push("deeper than the dug depth of {dug} cm: {past.words}")
+    }
+
+    if past.top < 0 {
+      found.push("too shallow to be wholly underground: {past.words}")
+    }
+
+    if past.date > date { found.push("dated after the proposed date: {past.words}") }
+    if past.date > end {
+      found.push("dated after the tenure ended on {end}: {past.words}")
+    }
+  }
+
+  found + clashes(pasts)
+}
+
+fn line_numbers(rows: [FileRow]) -> Text {
+  (if rows.size == 1 { "line " } else { "lines " }) + rows.map(row => "{row.line}").join(", ")
+}
+
+fn problems(listings: [FileRow], burials: [FileRow], cemetery: Cemetery) -> List<Text> {
+  bad = bad_cells("graves", listings, [
+    "dug_depth_cm", "tenure_start", "tenure_end", "burial_count",
+  ]) + bad_cells("burials", burials, ["kind", "date", "depth_cm"])
+  if bad.size > 0 { return bad }
+  if listings.size > 1 {
+    return ["it's listed more than once (graves {line_numbers(listings)})"]
+  }
+
+  if listings.size == 1 {
+    pasts = burials.map(row => past_of(row, cemetery.rules))
+    return contradictions(listings[0], pasts, cemetery.date)
+  }
+
+  if burials.size == 0 { return ["it isn't in the graves file"] }
+  ["it isn't in the graves file, but is on burials {line_numbers(burials)}"]
+}
+
+// Returns whether the rest is over, and the words for it.
+fn rest(pasts: [Past], years: Int, date: Str) -> (Bool, Text) {
+  latest = pasts.filter(past => past.is_coffin).map(past => past.date).max()
+    else return (true, "none, as no coffin is on record")
+  whose = "for the coffin of {latest}"
+  year = number_in(latest[..4]) + years
+  if year > 9999 {
+    return (false, "not over until after the year 9999, {whose}")
+  }
+
+  anniversary = "{year}{latest[4..]}"
+  first = if is_date(anniversary) { anniversary } else { "{year}-03-01" }
+  (first <= date, "{if first <= date { "over since" } else { "not over until" }} {first}, {whose}")
+}
+
+fn answer(is_held: Bool, has_rested: Bool, least: Int, free: Int) -> Text {
+  var against = List<Text>()
+  if not is_held { against.push("the tenure isn't current") }
+  if not has_rested { against.push("the rest isn't over") }
+  if free < least { against.push("too little depth, as {least} cm is needed") }
+  if against.size > 0 { return "no: {against.join("; ")}" }
+  "yes, at a depth of {least}{if free > least { " to {free}" } else { "" }} cm"
+}
+
+const labels: List<Text> = [
+  "coffin or ashes", "coffin only", "ashes only", "neither", "needs review",
+]
+
+// Returns a sound grave's label, and the lines below it.
+fn assessment(listing: FileRow, pasts: [Past], rules: LocalRules, date: Str) -> (Text, List<Text>) {
+  (start, end) = (listing.word("tenure_start"), listing.word("tenure_end"))
+  tenure = if date < start {
+    "doesn't start until {start}"
+  } else if date > end {
+    "ended on {end}"
+  } else if end == "perpetual" {
+    "current, and perpetual"
+  } else {
+    "current, and its last day is {end}"
+  }
+
+  // Digs down a centimetre at a time, until it meets remains or the bottom.
+  dug = listing.number("dug_depth_cm")
+  var free = 0
+  while free < dug and not pasts.any(past => past.top == free) { free += 1 }
+  below = match pasts.first_where(past => past.top == free) {
+    some(past) => "above {past.words}"
+    none => "as no burial is on record"
+  }
+
+  is_held = start <= date <= end
+  (has_rested, rest_words) = rest(pasts, rules.rest_years, date)
+  coffin = answer(is_held, has_rested, rules.coffin_height + rules.coffin_cover, free)
+  may_add_ashes = has_rested or rules.ashes_during_rest
+  ashes = answer(is_held, may_add_ashes, rules.ashes_height + rules.ashes_cover, free)
+  label = labels[2 * Int(coffin.starts_with("no")) + Int(ashes.starts_with("no"))]
+  (
+    label,
+    [
+      "Coffin  {coffin}",
+      "Ashes   {ashes}",
+      "Tenure  {tenure}",
+      "Rest    {rest_words}",
+      "Depth   {free} cm free of {dug} cm dug, {below}",
+    ],
+  )
+}
+
+fn rows_of(name: Str, rows: [FileRow]) -> List<FileRow> {
+  rows.filter(row => row.cell("grave").equals_no_case_ascii(name))
+}
+
+fn entry(name: Str, cemetery: Cemetery) -> (Text, List<Text>) {
+  listings = rows_of(name, cemetery.graves.rows)
+  burials = rows_of(name, cemetery.burials.rows)
+  found = problems(listings, burials, cemetery)
+  if found.size > 0 { return ("needs review", found.map(problem => "- {problem}")) }
+
+  pasts = burials.map(row => past_of(row, cemetery.rules))
+  assessment(listings[0], pasts, cemetery.rules, cemetery.date)
+}
+
+// Keeps the first spelling of each name.
+fn once_each(names: [Text]) -> List<Text> {
+  var kept = List<Text>()
+  for name in names {
+    if not kept.any(other => other.equals_no_case_ascii(name)) { kept.push(name) }
+  }
+
+  kept
+}
+
+// Returns the lines of the report on the graves in `asked`, or on all of them if that's empty.
+pub fn report(cemetery: Cemetery, asked: [Text]) -> List<Text> {
+  rules = cemetery.rules
+  var lines: List<Text> = [
+    "Grave reuse report for a burial on {cemetery.date}",
+    "A coffin takes {rules.coffin_height} cm, with {rules.coffin_cover} cm of soil above.",
+    "Ashes take {rules.ashes_height} cm, with {rules.ashes_cover} cm of soil above.",
+    "A coffin rests for {rules.rest_years.with_noun("year")}. Ashes "
+      + "{if rules.ashes_during_rest { "may" } else { "may not" }} be added during a rest.",
+    "",
+  ]
+
+  known =
+    once_each((cemetery.graves.rows + cemetery.burials.rows).map(row => Text(row.cell("grave"))))
+  unlisted = known.filter(name => rows_of(name, cemetery.graves.rows).is_empty())
+  if unlisted.size > 0 {
+    lines.push("WARNING: burials are recorded in unlisted graves: {unlisted.join(", ")}")
+    lines.push("Check that none is a misspelling of a grave that you mean to offer.")
+    lines.push("")
+  }
+
+  var given = List<Text>()
+  for name in if asked.is_empty() {
+    known
+  } else {
+    once_each(asked.map(name => Text(name.trim())))
+  } {
+    (label, details) = entry(name, cemetery)
+    given.push(label)
+    shown = known.first_where(other => other.equals_no_case_ascii(name)) else name
+    lines.push("{shown}: {label.upper_ascii()}")
+    for detail in details { lines.push("  {detail}") }
+    lines.push("")
+  }
+
+  counts = labels.map(label => "{label}: {given.count(other => other == label)}")
+  lines + ["{given.size.with_noun("grave")} ({counts.join(", ")})"]
+}
