@@ -45,3 +45,16 @@ pub data Grave {
   burials: List<Burial> = [],
   bad_cells: List<BadCell> = [],
 }
+
+pub type Content = listing(Listing) | burial(Burial) | unreadable(List<BadCell>)
+
+// A row of either file, and the name of the grave that it's about.
+pub data Record { name: Text, content: Content }
+
+pub spec fn Record.is_from_graves_file(self) -> Bool {
+  match @content {
+    :listing(_) => true
+    :burial(_) => false
+    :unreadable(cells) => any cell in cells { cell.file is :graves }
+  }
+}

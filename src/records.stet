@@ -1,13 +1,9 @@
-// Reads the graves file and the burials file, and gathers their rows by grave.
+// Reads the graves file and the burials file into a Register.
 import time { Date }
-import unicode
-import ./cemetery { BadCell, Burial, Depth, Grave, Kind, Listing, RecordFile }
+import ./cemetery { BadCell, Burial, Content, Depth, Kind, Listing, RecordFile }
 import ./periods { Tenure, TenureEnd }
+import ./register { Register }
 import ./sheet { Row }
-
-pub type Register { by_key: Map<Text, Grave> }
-
-pub fn Register.new() -> Register { Register { by_key: Map() } }
 
 // Reads a row's cells, and notes each one that can't be read.
 type Cells { row: Row, file: RecordFile, bad: List<BadCell> = [] }
@@ -72,51 +68,22 @@ fn grave_name(row: Row) -> Str {
   name
 }
 
-fn Register.add_row(edit self, row: Row, file: RecordFile) {
-  name = grave_name(row)
-  edit grave = @by_key.get_or_insert_by(unicode.name_key(name), () => Grave { name })
+fn content_of(row: Row, file: RecordFile) -> Content {
   var cells = Cells { row, file }
-  match file {
-    :graves => if cells.listing() is some(listing) { grave.listings.push(listing) }
-    :burials => if cells.burial() is some(burial) { grave.burials.push(burial) }
+  content: Content? = match file {
+    :graves => cells.listing().map(listing => Content.listing(listing))
+    :burials => cells.burial().map(burial => Content.burial(burial))
   }
 
-  grave.bad_cells.extend(cells.bad)
+  content else :unreadable(cells.bad)
 }
 
-pub fn Register.add_graves(edit self, text: Str) {
+pub fn add_graves(edit register: Register, text: Str) {
   columns = ["grave", "dug_depth_cm", "tenure_start", "tenure_end"]
-  sheet.each_row(text, columns, row => @add_row(row, :graves))
+  sheet.each_row(text, columns, row => register.add(grave_name(row), content_of(row, :graves)))
 }
 
-pub fn Register.add_burials(edit self, text: Str) {
-  sheet.each_row(text, ["grave", "kind", "date", "depth_cm"], row => @add_row(row, :burials))
-}
-
-// Lists the graves in the order in which they were first named.
-pub fn Register.graves(self) -> List<Grave> { @by_key.values() }
-
-// Returns the graves with these names, once each. One that neither file names has no records, and
-// so goes for review.
-pub fn Register.select(self, names: [Text]) -> List<Grave> {
-  var keys = Set<Text>(), graves = List<Grave>()
-  for name in names {
-    key = unicode.name_key(name)
-    if keys.add(key) {
-      graves.push(@by_key.get(key) else Grave { name: unicode.trim(name) })
-    }
-  }
-
-  graves
-}
-
-// Lists the names that the burials file has, and the graves file doesn't.
-pub fn Register.unlisted_names(self) -> List<Text> {
-  var names = List<Text>()
-  for _, grave in @by_key {
-    is_listed = not grave.listings.is_empty() or grave.bad_cells.any(cell => cell.file is :graves)
-    if not is_listed { names.push(grave.name) }
-  }
-
-  names
+pub fn add_burials(edit register: Register, text: Str) {
+  columns = ["grave", "kind", "date", "depth_cm"]
+  sheet.each_row(text, columns, row => register.add(grave_name(row), content_of(row, :burials)))
 }

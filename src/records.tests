@@ -1,10 +1,11 @@
+import ./cemetery { Grave }
 import ./samples { ashes, burials_header, coffin, day, dug_to, graves_header }
 import ./sheet { BadFile }
 
 fn read_files(graves: Str, burials: Str) -> List<Grave> {
   var register = Register.new()
-  register.add_graves(graves)
-  register.add_burials(burials)
+  add_graves(edit register, graves)
+  add_burials(edit register, burials)
   register.graves()
 }
 

@@ -1,12 +1,13 @@
 // Compares the whole path, from the files' text to each entry's heading, with a plain model.
-import ./records { Register }
+import ./records
+import ./register { Register }
 import ./rules_file
 import ./samples { burials_header, day, graves_header, usual_rules_text }
 
 fn report_on(graves: Str, burials: Str, rules: Str) -> Text {
   var register = Register.new()
-  register.add_graves(graves)
-  register.add_burials(burials)
+  records.add_graves(edit register, graves)
+  records.add_burials(edit register, burials)
   text(register.graves(), register.unlisted_names(), rules_file.read(rules), day("2027-03-01"))
 }
 

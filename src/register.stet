@@ -1,0 +1,189 @@
+// Gathers the rows of the graves file and the burials file by grave.
+import unicode
+import ./cemetery { BadCell, Burial, Content, Grave, Listing, Record }
+
+part proofs/register
+
+// Two names are of the same grave if they have the same key. To a proof, this is none only if
+// working out the key runs out of memory.
+pub fn key_of(name: Str) -> Text? { unicode.name_key(name) }
+
+pub spec fn is_same_grave(a: Str, b: Str) -> Bool { key_of(a) == key_of(b) }
+
+pub spec fn has_no_repeats(graves: [Grave]) -> Bool {
+  every j in 0..graves.size {
+    every i in 0..j { not is_same_grave(graves[i].name, graves[j].name) }
+  }
+}
+
+pub spec fn listings_of(name: Str, records: [Record]) -> [Listing] {
+  records.flat_map(
+    record => if is_same_grave(record.name, name) and record.content is :listing(listing) {
+      [listing]
+    } else {
+      []
+    }
+  )
+}
+
+pub spec fn burials_of(name: Str, records: [Record]) -> [Burial] {
+  records.flat_map(
+    record => if is_same_grave(record.name, name) and record.content is :burial(burial) {
+      [burial]
+    } else {
+      []
+    }
+  )
+}
+
+pub spec fn bad_cells_of(name: Str, records: [Record]) -> [BadCell] {
+  records.flat_map(
+    record => if is_same_grave(record.name, name) and record.content is :unreadable(cells) {
+      cells
+    } else {
+      []
+    }
+  )
+}
+
+// Whether a grave has each of the records that name it, once and in order, and no others.
+pub spec fn is_gathered_from(grave: Grave, records: [Record]) -> Bool {
+  grave.listings == listings_of(grave.name, records)
+    and grave.burials == burials_of(grave.name, records)
+    and grave.bad_cells == bad_cells_of(grave.name, records)
+}
+
+spec fn is_in_graves_file(name: Str, records: [Record]) -> Bool {
+  any record in records {
+    is_same_grave(record.name, name) and record.is_from_graves_file()
+  }
+}
+
+fn is_listed(grave: Grave) -> Bool {
+  not grave.listings.is_empty() or grave.bad_cells.any(cell => cell.file is :graves)
+}
+
+// `records` is all that has been added. Only proofs use it, so it takes no memory.
+pub type Register { by_key: Map<Text, Grave>, pub readonly records: ProofOnly<List<Record>> }
+  claim every key, grave in @by_key { key_of(grave.name) == key }
+  claim every _, grave in @by_key { is_gathered_from(grave, @records) }
+  claim every _, grave in @by_key {
+    any record in @records { record.name == grave.name }
+  }
+  claim every record in @records { key_of(record.name) is some(key) and @by_key.has(key) }
+
+pub fn Register.new() -> Register {
+  claim result.records.size == 0
+
+  Register { by_key: Map(), records: proof_only([]) }
+}
+
+pub fn Register.add(edit self, name: Str, take content: Content) {
+  claim @records == old @records + [Record { name, content: old content }]
+
+  key = key_of(name) else panic("every name has a key")
+  spec before = @records
+  spec record = Record { name, content }
+  proof an_unnamed_grave_is_empty(name, before)
+  @records = proof_only(before + [record])
+
+  edit grave = @by_key.get_or_insert_by(key, () => Grave { name })
+  prove is_gathered_from(grave, before)
+  match take content {
+    :listing(listing) => grave.listings.push(listing)
+    :burial(burial) => grave.burials.push(burial)
+    :unreadable(cells) => grave.bad_cells.append(cells)
+  }
+
+  prove is_gathered_from(grave, @records) by { one_more_record(grave.name, before, record) }
+  prove every other_key, other in (old self).by_key {
+    other_key == key or is_gathered_from(other, @records)
+  } by {
+    one_more_record(other.name, before, record)
+  }
+}
+
+// Lists the graves in the order in which they were first named.
+pub fn Register.graves(self) -> List<Grave> {
+  claim every grave in result { is_gathered_from(grave, @records) }
+  claim every record in @records {
+    any grave in result { is_same_grave(grave.name, record.name) }
+  }
+
+  claim every grave in result {
+    any record in @records { record.name == grave.name }
+  }
+
+  claim has_no_repeats(result)
+
+  @by_key.values()
+}
+
+// A grave that neither file names has no records, and so goes for review.
+fn Register.find(self, name: Str, key: Str) -> Grave {
+  proved require key_of(name) == key
+  claim key_of(result.name) == key and is_gathered_from(result, @records)
+  claim every grave in @graves() {
+    if is_same_grave(grave.name, result.name) { grave == result }
+  }
+
+  proof an_unnamed_grave_is_empty(name, @records)
+  @by_key.get(key) else Grave { name }
+}
+
+// Returns the graves with these names, once each.
+pub fn Register.select(self, names: [Text]) -> List<Grave> {
+  claim every grave in result { is_gathered_from(grave, @records) }
+  claim every name in names {
+    any grave in result { is_same_grave(grave.name, unicode.trim(name)) }
+  }
+
+  claim every grave in result {
+    any name in names { is_same_grave(grave.name, unicode.trim(name)) }
+  }
+
+  claim has_no_repeats(result)
+
+  // A chosen grave is just as it is in the full list.
+  claim every chosen in result {
+    every grave in @graves() {
+      if is_same_grave(grave.name, chosen.name) { grave == chosen }
+    }
+  }
+
+  var keys = Set<Text>(), graves = List<Grave>()
+  for at, typed in names {
+    invariant every key: Text {
+      keys.has(key) == any grave in graves { key_of(grave.name) == key }
+    }
+
+    invariant every name in names[..at] {
+      key_of(unicode.trim(name)) is some(key) and keys.has(key)
+    }
+
+    invariant every grave in graves { key_of(grave.name) is not none }
+    invariant has_no_repeats(graves)
+
+    name = unicode.trim(typed)
+    key = key_of(name) else panic("every name has a key")
+    if keys.add(key) { graves.push(@find(name, key)) }
+  }
+
+  graves
+}
+
+// Lists the names that the burials file has, and the graves file doesn't.
+pub fn Register.unlisted_names(self) -> List<Text> {
+  claim every name: Text {
+    result.has(name)
+      == any grave in @graves() { grave.name == name and not is_in_graves_file(name, @records) }
+  }
+
+  prove every _, grave in @by_key {
+    is_listed(grave) == is_in_graves_file(grave.name, @records)
+  } by {
+    listed_means_in_graves_file(grave, @records)
+  }
+
+  @by_key.filter_map((_, grave) => if is_listed(grave) { none } else { grave.name })
+}
