@@ -3,7 +3,64 @@ import time { Date }
 import ./cemetery { BadCell, Burial, Content, Depth, Kind, Listing, RecordFile }
 import ./periods { Tenure, TenureEnd }
 import ./register { Register }
-import ./sheet { Row }
+import ./sheet { Row, cell_under }
+
+spec fn is_listing_in(listing: Listing, columns: [Text], cells: [Text]) -> Bool {
+  cell_under("dug_depth_cm", columns, cells) is some(dug_depth)
+    and sheet.whole_number(dug_depth) == listing.dug_depth
+    and cell_under("tenure_start", columns, cells) is some(start)
+    and Date.parse(start) == listing.tenure.start
+    and cell_under("tenure_end", columns, cells) is some(end)
+    and match listing.tenure.end {
+      :perpetual => end.equals_no_case_ascii("perpetual")
+      :last_day(last) => Date.parse(end) == last
+    }
+    and match listing.burial_count {
+      some(stated) => cell_under("burial_count", columns, cells) is some(count)
+        and sheet.whole_number(count) == stated
+      none => not columns.has("burial_count")
+    }
+}
+
+spec fn is_burial_in(burial: Burial, columns: [Text], cells: [Text]) -> Bool {
+  cell_under("kind", columns, cells) is some(kind)
+    and kind.equals_no_case_ascii(burial.kind.name)
+    and cell_under("date", columns, cells) is some(date)
+    and Date.parse(date) == burial.date
+    and cell_under("depth_cm", columns, cells) is some(depth)
+    and sheet.whole_number(depth) == burial.depth
+}
+
+// Whether this is a column that the program reads, and the text isn't what it should hold.
+spec fn is_unfit(text: Str, column: Str, file: RecordFile) -> Bool {
+  match (file, column) {
+    (:graves, "dug_depth_cm") | (:burials, "depth_cm") =>
+      not (sheet.whole_number(text) is some(depth) and depth > 0)
+    (:graves, "tenure_start") | (:burials, "date") => Date.parse(text) is none
+    (:graves, "tenure_end") =>
+      Date.parse(text) is none and not text.equals_no_case_ascii("perpetual")
+    (:graves, "burial_count") => sheet.whole_number(text) is none
+    (:burials, "kind") =>
+      not (text.equals_no_case_ascii("coffin") or text.equals_no_case_ascii("ashes"))
+    else => false
+  }
+}
+
+spec fn is_bad_cell_in(cell: BadCell, file: RecordFile, columns: [Text], cells: [Text]) -> Bool {
+  cell.file == file
+    and cell_under(cell.column, columns, cells) == cell.text
+    and is_unfit(cell.text, cell.column, file)
+}
+
+// Whether `content` is what a row says, or else names at least one cell that really can't be read.
+spec fn is_reading_of(content: Content, file: RecordFile, columns: [Text], cells: [Text]) -> Bool {
+  match content {
+    :listing(listing) => file is :graves and is_listing_in(listing, columns, cells)
+    :burial(burial) => file is :burials and is_burial_in(burial, columns, cells)
+    :unreadable(bad) => bad.size > 0
+      and every cell in bad { is_bad_cell_in(cell, file, columns, cells) }
+  }
+}
 
 // Reads a row's cells, and notes each one that can't be read.
 type Cells { row: Row, file: RecordFile, bad: List<BadCell> = [] }
@@ -14,7 +71,7 @@ fn Cells.read<T: Owned>(edit self, column: Str, expected: Str, parse: fn(Str) ->
   text = @row.cell(column)
   value = parse(text)
   if value is none {
-    @bad.push(BadCell { file: @file, line: @row.line(), column, text, expected })
+    @bad.push(BadCell { file: @file, line: @row.line, column, text, expected })
   }
 
   value
@@ -46,7 +103,7 @@ fn Cells.listing(edit self) -> Listing? {
   }
 
   tenure = Tenure { start: try start, end: try end }
-  Listing { line: @row.line(), dug_depth: try dug_depth, tenure, burial_count }
+  Listing { line: @row.line, dug_depth: try dug_depth, tenure, burial_count }
 }
 
 fn Cells.burial(edit self) -> Burial? {
@@ -55,7 +112,7 @@ fn Cells.burial(edit self) -> Burial? {
   kind = @read("kind", "coffin or ashes", text => Kind.from_name(text.lower_ascii()))
   date = @date("date")
   depth = @depth("depth_cm")
-  Burial { line: @row.line(), kind: try kind, date: try date, depth: try depth }
+  Burial { line: @row.line, kind: try kind, date: try date, depth: try depth }
 }
 
 // A row with no grave might belong to any of them, so no grave can be approved while it's there.
@@ -69,6 +126,13 @@ fn grave_name(row: Row) -> Str {
 }
 
 fn content_of(row: Row, file: RecordFile) -> Content {
+  claim is_reading_of(result, file, row.columns, row.cells)
+  claim match result {
+    :listing(listing) => listing.line == row.line
+    :burial(burial) => burial.line == row.line
+    :unreadable(bad) => every cell in bad { cell.line == row.line }
+  }
+
   var cells = Cells { row, file }
   content: Content? = match file {
     :graves => cells.listing().map(listing => Content.listing(listing))

@@ -5,17 +5,25 @@ import unicode
 // A file that can't be used at all. The message doesn't include the file's name.
 pub data BadFile { message: Text }
 
-pub type Row { reader: read csv.Reader }
+// `line` is the line of the file on which the row starts.
+pub data Row { line: Size, columns: [Text], cells: [Text] }
 
-pub fn Row.line(self) -> Size { @reader.line }
-
-pub fn Row.has_column(self, column: Str) -> Bool { @reader.get(column) is not none }
-
-pub fn Row.cell(self, column: Str) -> Str {
-  unicode.trim(@reader.get(column) else panic("the column is known to be in the header"))
+// The cell that's under a column's name, without the spaces around it.
+pub spec fn cell_under(column: Str, columns: [Text], cells: [Text]) -> Str? {
+  unicode.trim(try cells.get(try columns.find_where(name => name == column)))
 }
 
-pub fn Row.error(self, message: Str) -> BadFile { BadFile { message: "line {@line()}: {message}" } }
+pub fn Row.has_column(self, column: Str) -> Bool { @columns.has(column) }
+
+pub fn Row.cell(self, column: Str) -> Str {
+  claim cell_under(column, @columns, @cells) == result
+
+  at = @columns.find_where(name => name == column)
+    else panic("the column is known to be in the header")
+  unicode.trim(@cells[at])
+}
+
+pub fn Row.error(self, message: Str) -> BadFile { BadFile { message: "line {@line}: {message}" } }
 
 // Calls `handle` for each row that isn't blank. The header has to have all of `columns`.
 pub fn each_row(text: Str, columns: [Str], handle: fn(Row) fails BadFile) fails BadFile {
@@ -29,7 +37,9 @@ pub fn each_row(text: Str, columns: [Str], handle: fn(Row) fails BadFile) fails 
     }
 
     while reader.next() {
-      if reader.row.any(cell => not unicode.trim(cell).is_empty()) { handle(Row { reader }) }
+      if reader.row.any(cell => not unicode.trim(cell).is_empty()) {
+        handle(Row { line: reader.line, columns: reader.names, cells: reader.row })
+      }
     }
   } catch csv.ParseError(e) {
     fail BadFile { message: "line {e.line}: {e.kind.message()}" }
@@ -37,4 +47,12 @@ pub fn each_row(text: Str, columns: [Str], handle: fn(Row) fails BadFile) fails 
 }
 
 // Reads a number that has only digits, so that 1.8 metres can't pass for a depth.
-pub fn whole_number(text: Str) -> Int? { Int.of(try text.to_u64()) }
+pub fn whole_number(text: Str) -> Int? {
+  claim (result is not none)
+    == (text.size > 0
+      and (every byte in text.bytes { byte.is_digit() })
+      and value_of_digits(text, 10) <= Int.max_value())
+  claim if result is some(number) { number == value_of_digits(text, 10) }
+
+  Int.of(try text.to_u64())
+}
