@@ -33,8 +33,8 @@ fn load<T: Owned>(path: Path, parse: fn(Str) -> T fails BadFile) -> T {
 fn make_report(options: Options) -> Text {
   rules = load(options.rules.path(), text => rules_file.read(text))
   var register = Register.new()
-  load(options.graves.path(), text => records.add_graves(edit register, text))
-  load(options.burials.path(), text => records.add_burials(edit register, text))
+  load(options.graves.path(), text => records.add_file(edit register, :graves, text))
+  load(options.burials.path(), text => records.add_file(edit register, :burials, text))
 
   graves = if options.only.is_empty() { register.graves() } else { register.select(options.only) }
   report.text(graves, register.unlisted_names(), rules, options.date)

@@ -1,9 +1,9 @@
 // Reads the graves file and the burials file into a Register.
 import time { Date }
-import ./cemetery { BadCell, Burial, Content, Depth, Kind, Listing, RecordFile }
+import ./cemetery { BadCell, Burial, Content, Depth, Kind, Listing, Record, RecordFile }
 import ./periods { Tenure, TenureEnd }
 import ./register { Register }
-import ./sheet { Row, cell_under }
+import ./sheet { Row, Table, TableRow, cell_under }
 
 spec fn is_listing_in(listing: Listing, columns: [Text], cells: [Text]) -> Bool {
   cell_under("dug_depth_cm", columns, cells) is some(dug_depth)
@@ -142,12 +142,63 @@ fn content_of(row: Row, file: RecordFile) -> Content {
   content else :unreadable(cells.bad)
 }
 
-pub fn add_graves(edit register: Register, text: Str) {
-  columns = ["grave", "dug_depth_cm", "tenure_start", "tenure_end"]
-  sheet.each_row(text, columns, row => register.add(grave_name(row), content_of(row, :graves)))
+fn required_columns(file: RecordFile) -> [Str; 4] {
+  match file {
+    :graves => ["grave", "dug_depth_cm", "tenure_start", "tenure_end"]
+    :burials => ["grave", "kind", "date", "depth_cm"]
+  }
 }
 
-pub fn add_burials(edit register: Register, text: Str) {
-  columns = ["grave", "kind", "date", "depth_cm"]
-  sheet.each_row(text, columns, row => register.add(grave_name(row), content_of(row, :burials)))
+// Whether there's exactly one record for each row that isn't blank, in order, and it's what that
+// row says.
+spec fn are_records_of(
+  records: [Record],
+  file: RecordFile,
+  columns: [Text],
+  rows: [TableRow],
+) -> Bool {
+  filled = rows.filter(row => sheet.is_filled(row.cells))
+  records.size == filled.size and every i in 0..records.size {
+    cell_under("grave", columns, filled[i].cells) == records[i].name
+      and is_reading_of(records[i].content, file, columns, filled[i].cells)
+  }
+}
+
+// Whether `records` are the whole of a file.
+pub spec fn are_read_from(records: [Record], file: RecordFile, text: Str) -> Bool {
+  any table: Table {
+    sheet.is_table_of(text, table) and are_records_of(records, file, table.header.cells, table.rows)
+  }
+}
+
+pub fn add_file(edit register: Register, file: RecordFile, text: Str) {
+  claim if succeeds {
+    (old register.records).is_prefix_of(register.records)
+      and are_read_from(register.records[old register.records.size..], file, text)
+  }
+
+  var rows = sheet.open(text, required_columns(file))
+  spec columns = rows.row().columns
+  spec var done: List<TableRow> = []
+  spec var added: List<Record> = []
+  while rows.next() {
+    invariant rows.row().columns == columns
+    invariant sheet.are_first_rows_of(text, done)
+    invariant rows.rows_left() == sheet.table_in(text)[done.size + 1..]
+    invariant register.records == old register.records + added
+    invariant are_records_of(added, file, columns, done)
+
+    row = rows.row()
+    spec done += [TableRow { cells: row.cells }]
+    if row.is_blank() { continue }
+
+    name = grave_name(row)
+    content = content_of(row, file)
+    spec added += [Record { name, content }]
+    register.add(name, content)
+  }
+
+  spec table = Table { header: TableRow { cells: columns }, rows: done }
+  prove are_records_of(added, file, table.header.cells, table.rows)
+  prove register.records[old register.records.size..] == added
 }

@@ -4,8 +4,8 @@ import ./sheet { BadFile }
 
 fn read_files(graves: Str, burials: Str) -> List<Grave> {
   var register = Register.new()
-  add_graves(edit register, graves)
-  add_burials(edit register, burials)
+  add_file(edit register, :graves, graves)
+  add_file(edit register, :burials, burials)
   register.graves()
 }
 

@@ -37,12 +37,16 @@ fn Values.yes_or_no(self, rule: Rule) -> Bool {
 
 pub fn read(text: Str) -> Rules {
   var values = Values { by_rule: Map() }
-  sheet.each_row(text, ["rule", "value"], row => {
+  var rows = sheet.open(text, ["rule", "value"])
+  while rows.next() {
+    row = rows.row()
+    if row.is_blank() { continue }
+
     name = row.cell("rule")
     rule = Rule.from_name(name.lower_ascii()) else fail row.error("there's no rule \"{name}\"")
     if values.by_rule.has(rule) { fail row.error("{rule.name} is given twice") }
     values.by_rule[rule] = row.cell("value")
-  })
+  }
 
   Rules {
     coffin: values.space(:coffin_height_cm, :coffin_cover_cm),

@@ -25,25 +25,100 @@ pub fn Row.cell(self, column: Str) -> Str {
 
 pub fn Row.error(self, message: Str) -> BadFile { BadFile { message: "line {@line}: {message}" } }
 
-// Calls `handle` for each row that isn't blank. The header has to have all of `columns`.
-pub fn each_row(text: Str, columns: [Str], handle: fn(Row) fails BadFile) fails BadFile {
-  {
-    var reader = csv.named_reader(text, ',')
-    reader.rename_columns(name => unicode.name_key(name))
-    for column in columns {
-      if not reader.names.has(column) {
-        fail BadFile { message: "the header has no {column} column" }
-      }
-    }
+pub spec fn is_filled(cells: [Text]) -> Bool {
+  any cell in cells { unicode.trim(cell) != "" }
+}
 
-    while reader.next() {
-      if reader.row.any(cell => not unicode.trim(cell).is_empty()) {
-        handle(Row { line: reader.line, columns: reader.names, cells: reader.row })
+pub fn Row.is_blank(self) -> Bool {
+  claim result == not is_filled(@cells)
+
+  @cells.all(cell => unicode.trim(cell).is_empty())
+}
+
+// A whole file, for claims. The program itself holds only one row at a time.
+pub spec data Table { header: TableRow, rows: List<TableRow> }
+pub data TableRow { cells: List<Text> }
+
+// The cells of every row in a file, starting with its header, as the CSV library defines them.
+pub spec fn table_in(text: Str) -> [List<List<u8>>] {
+  csv.table_of(csv.without_bom(text, true), ',')
+}
+
+pub spec fn is_same_row(cells: [Text], bytes: [List<u8>]) -> Bool {
+  cells.size == bytes.size and every i in 0..cells.size { cells[i] == bytes[i] }
+}
+
+// Whether `columns` are the names in a file's header, as they're compared.
+pub spec fn are_columns_of(text: Str, columns: [Text]) -> Bool {
+  table_in(text).size > 0 and any header: List<Text> {
+    is_same_row(header, table_in(text)[0])
+      and columns.size == header.size
+      and every i in 0..header.size {
+        unicode.name_key(header[i]) returns _ and unicode.name_key(header[i]) == columns[i]
       }
-    }
-  } catch csv.ParseError(e) {
-    fail BadFile { message: "line {e.line}: {e.kind.message()}" }
   }
+}
+
+// Whether `rows` are the first rows below a file's header, with none skipped.
+pub spec fn are_first_rows_of(text: Str, rows: [TableRow]) -> Bool {
+  rows.size < table_in(text).size
+    and every i in 0..rows.size { is_same_row(rows[i].cells, table_in(text)[i + 1]) }
+}
+
+pub spec fn is_table_of(text: Str, table: Table) -> Bool {
+  are_columns_of(text, table.header.cells)
+    and are_first_rows_of(text, table.rows)
+    and table.rows.size == table_in(text).size - 1
+}
+
+// A file whose rows are being read one at a time.
+pub type Sheet { reader: csv.Reader }
+  claim @reader.separator_byte() == ',' and not @reader.is_exact()
+
+pub spec fn Sheet.rows_left(self) -> [List<List<u8>>] { csv.table_of(@reader.remaining(), ',') }
+
+fn bad_file(error: csv.ParseError) -> BadFile {
+  BadFile { message: "line {error.line}: {error.kind.message()}" }
+}
+
+// Reads the header, which has to have all of `columns`.
+pub fn open(text: Str, columns: [Str]) -> Sheet fails BadFile {
+  require columns.size > 0
+  claim if succeeds {
+    are_columns_of(text, result.row().columns) and result.rows_left() == table_in(text)[1..]
+  }
+
+  var reader = csv.named_reader(text, ',') catch e { fail bad_file(e) }
+  proof csv.table_splits_at_first_record(reader.names, csv.without_bom(text, true), ',')
+  spec header = reader.names
+  reader.rename_columns(name => unicode.name_key(name)) catch e { fail bad_file(e) }
+  for column in columns {
+    if not reader.names.has(column) {
+      fail BadFile { message: "the header has no {column} column" }
+    }
+  }
+
+  prove reader.names.has(columns[0])
+  prove header.size > 0
+  prove is_same_row(header, table_in(text)[0])
+  Sheet { reader }
+}
+
+pub fn Sheet.row(self) -> Row {
+  Row { line: @reader.line, columns: @reader.names, cells: @reader.row }
+}
+
+// Moves to the next row, or returns false if there are no more.
+pub fn Sheet.next(edit self) -> Bool fails BadFile {
+  claim if succeeds { result == ((old self).rows_left().size > 0) }
+  claim if succeeds and result {
+    is_same_row(@row().cells, (old self).rows_left()[0])
+      and @rows_left() == (old self).rows_left()[1..]
+  }
+
+  claim @row().columns == (old self).row().columns
+
+  @reader.next() catch e { fail bad_file(e) }
 }
 
 // Reads a number that has only digits, so that 1.8 metres can't pass for a depth.
