@@ -31,13 +31,29 @@ fn load<T: Owned>(path: Path, parse: fn(Str) -> T fails BadFile) -> T {
 }
 
 fn make_report(options: Options) -> Text {
+  claim if succeeds { last report.text returned text and text == result }
+
+  // The report is made from the whole of both files, and from what the clerk asked for.
+  claim before report.text(register, asked, rules, date) {
+    asked == options.only
+      and date == options.date
+      and (any io.read_text(path, _) returned text {
+        path == options.rules.path() and rules_file.read(text) returns given and given == rules
+      })
+      and any io.read_text(graves_path, _) returned graves {
+        any io.read_text(burials_path, _) returned burials {
+          graves_path == options.graves.path()
+            and burials_path == options.burials.path()
+            and records.holds_both_files(register, graves, burials)
+        }
+      }
+  }
+
   rules = load(options.rules.path(), text => rules_file.read(text))
   var register = Register.new()
   load(options.graves.path(), text => records.add_file(edit register, :graves, text))
   load(options.burials.path(), text => records.add_file(edit register, :burials, text))
-
-  graves = if options.only.is_empty() { register.graves() } else { register.select(options.only) }
-  report.text(graves, register.unlisted_names(), rules, options.date)
+  report.text(register, options.only, rules, options.date)
 }
 
 fn main() -> u8 {

@@ -171,6 +171,14 @@ pub spec fn are_read_from(records: [Record], file: RecordFile, text: Str) -> Boo
   }
 }
 
+// Whether a register has the whole of both files, and nothing else.
+pub spec fn holds_both_files(register: Register, graves: Str, burials: Str) -> Bool {
+  any split in 0..=register.records.size {
+    are_read_from(register.records[..split], :graves, graves)
+      and are_read_from(register.records[split..], :burials, burials)
+  }
+}
+
 pub fn add_file(edit register: Register, file: RecordFile, text: Str) {
   claim if succeeds {
     (old register.records).is_prefix_of(register.records)

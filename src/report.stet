@@ -4,6 +4,7 @@ import time { Date }
 import ./cemetery { Grave, Rules }
 import ./eligibility { can_take }
 import ./reasons
+import ./register { Register }
 import ./review { Verdict, is_sound, judge }
 
 table Outcome | label: Str {
@@ -64,28 +65,51 @@ fn totals(outcomes: [Outcome]) -> Text {
     counts.push("{outcome.label}: {outcomes.count(each => each == outcome).with_commas()}")
   }
 
-  "{outcomes.size.with_noun("grave", "graves")} ({counts.join(", ")})"
+  "\n{outcomes.size.with_noun("grave", "graves")} ({counts.join(", ")})\n"
 }
 
 // `unlisted` names the graves that only the burials file has. Each may be a misspelling of a grave
 // in the report, so the clerk is warned of them whichever graves were asked for.
-pub fn text(graves: [Grave], unlisted: [Text], rules: Rules, date: Date) -> Text {
-  var report = heading(rules, date), outcomes = List<Outcome>()
-  if not unlisted.is_empty() {
-    report.add("\n")
-    add_line(edit report, "WARNING: burials are recorded in unlisted graves: {unlisted.join(", ")}")
-    add_line(edit report, "Check that none is a misspelling of a grave that you mean to offer.")
-  }
+fn warning(unlisted: [Text]) -> Text {
+  claim result.is_empty() == unlisted.is_empty()
 
-  for grave in graves {
+  if unlisted.is_empty() { return "" }
+  var lines = "\n"
+  add_line(edit lines, "WARNING: burials are recorded in unlisted graves: {unlisted.join(", ")}")
+  add_line(edit lines, "Check that none is a misspelling of a grave that you mean to offer.")
+  lines
+}
+
+fn entry(name: Str, verdict: Verdict, rules: Rules) -> Text {
+  var lines = "\n"
+  add_line(edit lines, "{name}: {outcome_of(verdict).label.upper_ascii()}")
+  for line in reasons.lines(verdict, rules) { add_line(edit lines, "  {line}") }
+  lines
+}
+
+// Reports on the graves that `asked` names, or on all of them if it's empty.
+pub fn text(register: Register, asked: [Text], rules: Rules, date: Date) -> Text {
+  // Each grave has one entry, which depends on no other grave, and the totals count those entries.
+  spec listed = if asked.size == 0 { register.graves() } else { register.select(asked) }
+  claim result
+    == heading(rules, date)
+      + warning(register.unlisted_names())
+      + listed.flat_map(grave => entry(grave.name, judge(grave, rules, date), rules).bytes)
+      + totals(listed.map(grave => outcome_of(judge(grave, rules, date))))
+
+  graves = if asked.is_empty() { register.graves() } else { register.select(asked) }
+  var report = heading(rules, date) + warning(register.unlisted_names()), outcomes = List<Outcome>()
+  spec top = report
+  for at, grave in graves {
+    invariant report
+      == top
+        + graves[..at].flat_map(done => entry(done.name, judge(done, rules, date), rules).bytes)
+    invariant outcomes == graves[..at].map(done => outcome_of(judge(done, rules, date)))
+
     verdict = judge(grave, rules, date)
-    outcome = outcome_of(verdict)
-    outcomes.push(outcome)
-
-    report.add("\n")
-    add_line(edit report, "{grave.name}: {outcome.label.upper_ascii()}")
-    for line in reasons.lines(verdict, rules) { add_line(edit report, "  {line}") }
+    outcomes.push(outcome_of(verdict))
+    report.add(entry(grave.name, verdict, rules))
   }
 
-  report + "\n{totals(outcomes)}\n"
+  report + totals(outcomes)
 }

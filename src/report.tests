@@ -8,7 +8,7 @@ fn report_on(graves: Str, burials: Str, rules: Str) -> Text {
   var register = Register.new()
   records.add_file(edit register, :graves, graves)
   records.add_file(edit register, :burials, burials)
-  text(register.graves(), register.unlisted_names(), rules_file.read(rules), day("2027-03-01"))
+  text(register, [], rules_file.read(rules), day("2027-03-01"))
 }
 
 // The model keeps dates as text, which sorts by date. "perpetual" sorts after every date.
