@@ -88,9 +88,9 @@ fn entry(name: Str, verdict: Verdict, rules: Rules) -> Text {
 }
 
 // Reports on the graves that `asked` names, or on all of them if it's empty.
-pub fn text(register: Register, asked: [Text], rules: Rules, date: Date) -> Text {
+pub fn text(take register: Register, asked: [Text], rules: Rules, date: Date) -> Text {
   // Each grave has one entry, which depends on no other grave, and the totals count those entries.
-  spec listed = if asked.size == 0 { register.graves() } else { register.select(asked) }
+  spec listed = if asked.size == 0 { (old register).graves() } else { (old register).select(asked) }
   claim result
     == heading(rules, date)
       + warning(register.unlisted_names())
@@ -99,6 +99,8 @@ pub fn text(register: Register, asked: [Text], rules: Rules, date: Date) -> Text
 
   graves = if asked.is_empty() { register.graves() } else { register.select(asked) }
   var report = heading(rules, date) + warning(register.unlisted_names()), outcomes = List<Outcome>()
+  drop(register)  // `graves` is a copy, and on large files the report needs the memory.
+
   spec top = report
   for at, grave in graves {
     invariant report
