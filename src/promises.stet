@@ -4,7 +4,10 @@ import time { Date }
 import ./cemetery { Burial, Grave, Kind, Rules }
 import ./eligibility { least_depth }
 import ./periods { Years, has_lain }
+import ./records { are_records_of, holds_both_files }
+import ./register { Register, a_record_reaches_its_grave, is_gathered_from, is_same_grave }
 import ./review { Verdict, judge }
+import ./sheet { Table, TableRow, cell_under, is_filled, is_table_of }
 
 spec fn offers_coffin(verdict: Verdict) -> Bool {
   verdict is :assessed(assessment) and assessment.coffin is :yes(_)
@@ -87,5 +90,72 @@ pub proof fn the_wait_ends_on_the_day_given(grave: Grave, rules: Rules, asked: D
 pub proof fn a_used_grave_is_never_called_empty(grave: Grave, rules: Rules, date: Date) {
   claim if judge(grave, rules, date) is :assessed(assessment) {
     (assessment.room.above is none) == (grave.burials.size == 0)
+  }
+}
+
+// Whether a row of the burials file is ashes, or else has lain for the whole rest.
+spec fn needs_no_more_rest(row: TableRow, header: TableRow, rules: Rules, date: Date) -> Bool {
+  cell_under("kind", header.cells, row.cells) is some(kind)
+    and cell_under("date", header.cells, row.cells) is some(day)
+    and Date.parse(day) is some(buried)
+    and (kind.equals_no_case_ascii("ashes")
+      or time.days_between(buried, date) >= 365 * rules.rest_years)
+}
+
+spec fn names_grave(row: TableRow, header: TableRow, grave: Grave) -> Bool {
+  is_filled(row.cells)
+    and cell_under("grave", header.cells, row.cells) is some(name)
+    and is_same_grave(name, grave.name)
+}
+
+// A lost row would be the quietest way to a wrong approval, so this starts from the file's text.
+// It holds for the full report, and for one on chosen graves.
+pub proof fn no_coffin_in_the_file_is_overlooked(
+  register: Register,
+  graves: Str,
+  burials: Str,
+  asked: [Text],
+  rules: Rules,
+  date: Date,
+  grave: Grave,
+) {
+  require holds_both_files(register, graves, burials)
+  require register.graves().has(grave) or register.select(asked).has(grave)
+  require offers_coffin(judge(grave, rules, date))
+  claim any table: Table {
+    is_table_of(burials, table) and every row in table.rows {
+      if names_grave(row, table.header, grave) {
+        needs_no_more_rest(row, table.header, rules, date)
+      }
+    }
+  }
+
+  no_coffin_is_disturbed_early(grave, rules, date)
+  prove is_gathered_from(grave, register.records)
+  prove every table: Table {
+    every split in 0..=register.records.size {
+      if are_records_of(register.records[split..], :burials, table.header.cells, table.rows) {
+        every row in table.rows {
+          if names_grave(row, table.header, grave) {
+            needs_no_more_rest(row, table.header, rules, date)
+          }
+        }
+      }
+    }
+  } by {
+    prove every row in table.rows {
+      if names_grave(row, table.header, grave) {
+        needs_no_more_rest(row, table.header, rules, date)
+      }
+    } by {
+      filled = table.rows.filter(other => is_filled(other.cells))
+      prove filled.has(row)
+      if filled.find(row) is some(at) {
+        record = register.records[split..][at]
+        prove register.records.has(record)
+        a_record_reaches_its_grave(record, register.records, grave)
+        prove record.content is :burial(burial) and grave.burials.has(burial)
+      }
+    }
   }
 }

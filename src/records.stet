@@ -151,7 +151,7 @@ fn required_columns(file: RecordFile) -> [Str; 4] {
 
 // Whether there's exactly one record for each row that isn't blank, in order, and it's what that
 // row says.
-spec fn are_records_of(
+pub spec fn are_records_of(
   records: [Record],
   file: RecordFile,
   columns: [Text],

@@ -40,3 +40,25 @@ proof fn listed_means_in_graves_file(grave: Grave, records: [Record]) {
   require is_gathered_from(grave, records)
   claim is_listed(grave) == is_in_graves_file(grave.name, records)
 }
+
+pub proof fn a_record_reaches_its_grave(record: Record, records: [Record], grave: Grave) {
+  require records.has(record), is_gathered_from(grave, records)
+  require is_same_grave(record.name, grave.name)
+  claim match record.content {
+    :listing(listing) => grave.listings.has(listing)
+    :burial(burial) => grave.burials.has(burial)
+    :unreadable(cells) => grave.bad_cells.size >= cells.size
+  }
+
+  if records.find(record) is some(at) {
+    prove records == records[..at] + [record] + records[at + 1..]
+    one_more_record(grave.name, records[..at], record)
+    more_records(grave.name, records[..at] + [record], records[at + 1..])
+  }
+}
+
+proof fn more_records(name: Str, a: [Record], b: [Record]) {
+  claim listings_of(name, a + b) == listings_of(name, a) + listings_of(name, b)
+  claim burials_of(name, a + b) == burials_of(name, a) + burials_of(name, b)
+  claim bad_cells_of(name, a + b) == bad_cells_of(name, a) + bad_cells_of(name, b)
+}
