@@ -31,6 +31,9 @@ The spec leaves these open. Each has the answer that the program gives today.
 - Graves are reported in the order of the graves file, followed by any that only have burials.
 - Grave names, column names and the words in cells match whatever their case, and spaces around them
   are ignored. Rows whose cells are all blank are skipped.
+- A quoted cell may run over several lines. But if the commas in its first and last lines would make
+  those lines whole rows, it's taken for stray quote marks and the file is refused, even if it's a
+  real note. Adding or removing a comma in the note mends that.
 - A burial on the proposed date itself counts as a past burial. Today's date plays no part.
 - Past burials aren't judged by today's rest period or soil cover, since the rules may have changed.
 - A grave's contradictions are looked for once it's listed exactly once and all its cells can be

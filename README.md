@@ -67,7 +67,8 @@ A grave goes for review when:
 - a coffin and another burial overlap, or the later of the two is the deeper
 
 No report is printed if a rule or a column is missing, a row has the wrong number of cells, or a row
-names no grave, since such a row could belong to any of them. NOTES.md has the open questions.
+names no grave, since such a row could belong to any of them. Nor is one printed if quote marks, such
+as two dittos (`"`) in a column, join one row to the next. NOTES.md has the open questions.
 
 ## What's proved, and what's tested
 These are proved for any grave, rules and date, once the files have been read:

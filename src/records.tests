@@ -72,3 +72,50 @@ test "an empty burials file doesn't pass for empty graves" {
     message: "the header has no grave column",
   }
 }
+
+fn hidden_row(line: Int) -> BadFile {
+  BadFile { message: "line {line}: a quote mark joins this row to the next, which would hide it" }
+}
+
+// Writes rows of the burials file that have these notes, with the notes in column `at`.
+fn burials_with_notes(notes: [Str], at: Size, newline: Str = "\n") -> Text {
+  var text = ""
+  for index, note in notes {
+    var cells: List<Str> = if index == 0 {
+      ["grave", "kind", "date", "depth_cm"]
+    } else {
+      ["A1", "coffin", "2025-06-01", "240"]
+    }
+
+    cells.insert(at, note)
+    text.add("{cells.join(",")}{newline}")
+  }
+
+  text
+}
+
+test "ditto marks can't hide a coffin" {
+  (at, newline) = (each(0..5), each("\n", "\r\n"))
+  graves = "{graves_header}{listed}"
+  ditto = `"`
+  expect read_files(
+    graves,
+    burials_with_notes(["note", "Moss", ditto, ditto], at, newline),
+  ) fails hidden_row(3)
+  expect read_files(
+    graves,
+    burials_with_notes(["note", `"Moss`, "", "", `oak 6"`], at, newline),
+  ) fails hidden_row(2)
+  expect read_files(graves, burials_with_notes([ditto, ditto], at, newline)) fails hidden_row(1)
+}
+
+test "ditto marks can't hide a second listing" {
+  header = "note,{graves_header}"
+  expect read_files("{header}\",{listed}\",{listed}", burials_header) fails hidden_row(2)
+}
+
+test "a note may run over several lines, and have commas" {
+  note = each("\"moved\nin 1950\"", "\"Flat 2, 1 High St,\nLeek, Staffs,\nST13 5AA\"")
+  graves = read_files("{graves_header}{listed}", burials_with_notes(["note", note, ""], each(0..5)))
+  expect graves[0].burials.map(burial => burial.line) == [2, 3 + note.count("\n")]
+}

@@ -81,6 +81,21 @@ fn bad_file(error: csv.ParseError) -> BadFile {
   BadFile { message: "line {error.line}: {error.kind.message()}" }
 }
 
+// To CSV, two ditto marks in one column are a pair of quotes, which makes the rows between them
+// part of one cell. That cell starts with the rest of its own row, and ends with the start of
+// another.
+fn refuse_hidden_rows(cells: [Text], line: Size) fails BadFile {
+  for at, cell in cells {
+    (first, some(later)) = cell.cut('\n') else continue
+    last = later.cut_last('\n').1 else later
+    if first.count(",") == cells.size - 1 - at and last.count(",") == at {
+      fail BadFile {
+        message: "line {line}: a quote mark joins this row to the next, which would hide it",
+      }
+    }
+  }
+}
+
 // Reads the header, which has to have all of `columns`.
 pub fn open(text: Str, columns: [Str]) -> Sheet fails BadFile {
   require columns.size > 0
@@ -90,6 +105,7 @@ pub fn open(text: Str, columns: [Str]) -> Sheet fails BadFile {
 
   var reader = csv.named_reader(text, ',') catch e { fail bad_file(e) }
   proof csv.table_splits_at_first_record(reader.names, csv.without_bom(text, true), ',')
+  refuse_hidden_rows(reader.names, reader.line)
   spec header = reader.names
   reader.rename_columns(name => unicode.name_key(name)) catch e { fail bad_file(e) }
   for column in columns {
@@ -118,7 +134,9 @@ pub fn Sheet.next(edit self) -> Bool fails BadFile {
 
   claim @row().columns == (old self).row().columns
 
-  @reader.next() catch e { fail bad_file(e) }
+  has_row = @reader.next() catch e { fail bad_file(e) }
+  if has_row { refuse_hidden_rows(@reader.row, @reader.line) }
+  has_row
 }
 
 // Reads a number that has only digits, so that 1.8 metres can't pass for a depth.
