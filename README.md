@@ -71,18 +71,46 @@ names no grave, since such a row could belong to any of them. Nor is one printed
 as two dittos (`"`) in a column, join one row to the next. NOTES.md has the open questions.
 
 ## What's proved, and what's tested
-These are proved for any grave, rules and date, once the files have been read:
+These are proved for any files, rules and date, in any run that produces a report.
+
+**From the files to the report**
+- Every row of the graves and burials files that isn't blank reaches the grave that it names, once,
+  and no other grave. It's read as written, or else it leaves at least one cell marked as unreadable,
+  and each such cell really is.
+- The full report has one entry for each grave that either file names, and no others. `--grave` gives
+  one for each grave asked for, and it's the entry that the full report has. The totals are made from
+  the outcomes of those entries.
+- The warning is there exactly when some grave is only in the burials file.
+
+**Reviews**
 - A grave goes for review, with at least one reason and no approval, exactly when its records have one
   of the faults above.
+- Each reason is true of the grave, and carries the dates, depths and line numbers of the rows at fault.
+- Once a grave is listed exactly once and its cells can be read, every contradiction is listed, except
+  that some overlaps and out-of-order burials may be left out.
+
+**Answers**
 - Any other grave is approved for a coffin, or for ashes, exactly when the three tests pass, and a
   refusal names each test that failed and no other.
-- The greatest depth that's offered is within the dug depth, above all earlier remains, and leaves
-  room for the required soil.
-- When a coffin is approved, every coffin in the grave has lain at least 365 days for each year of
-  the rest.
+- Every depth in the range that's offered is within the dug depth, above all earlier remains, and
+  leaves room for the required soil. No usable depth is left out of the range.
+- The day that's given for the end of a rest is the first on which every coffin has rested. The
+  coffin, the tenure dates and the shallowest burial that are quoted are the right ones.
+- When a coffin is approved, every coffin that the burials file has for that grave has lain at least
+  365 days for each year of the rest.
 
-These are only tested: reading the files and gathering their rows by grave, `--grave`, which reasons
-a review lists, and the report's wording, with the dates and least depths that it quotes. One test
-compares some 19,000 small graves with an independent model, from the files' text to each heading,
-and another runs 500,000 graves with a million burials. Arithmetic and indexes are checked at run time
-where they aren't proved safe.
+**Where the proofs stop.** They take a row to be what Stet's CSV library says it is, and they trust
+Stet's libraries to read a date and to say which names match. They end at the facts that go into an
+entry, before those are put into words. They don't say that any file is accepted.
+
+**Only tested**
+- which files are accepted or refused, including those where quote marks hide a row
+- reading the rules file and the command line, printing, and the exit codes
+- that a row's line number is where it starts in the file, and that all of its unreadable cells are listed
+- the wording and order of the report, including its headings, the names in the warning and the counts
+
+One test makes up hundreds of cemeteries, with varied rules, dates and mistakes, and compares every
+line that the command prints, with and without `--grave`, with an independent model's. Another
+compares the headings of some 19,000 small graves with a second model's, and a script runs 500,000
+graves with a million burials. Arithmetic and indexes are checked at run time where they aren't proved
+safe.
