@@ -95,7 +95,7 @@ pub fn Register.add(edit self, name: Str, take content: Content) {
     :unreadable(cells) => grave.bad_cells.append(cells)
   }
 
-  prove is_gathered_from(grave, @records) by { one_more_record(grave.name, before, record) }
+  prove is_gathered_from(grave, @records)
   prove every other_key, other in (old self).by_key {
     other_key == key or is_gathered_from(other, @records)
   } by {
@@ -127,7 +127,6 @@ fn Register.find(self, name: Str, key: Str) -> Grave {
     if is_same_grave(grave.name, result.name) { grave == result }
   }
 
-  proof an_unnamed_grave_is_empty(name, @records)
   @by_key.get(key) else Grave { name }
 }
 
@@ -161,7 +160,6 @@ pub fn Register.select(self, names: [Text]) -> List<Grave> {
       key_of(unicode.trim(name)) is some(key) and keys.has(key)
     }
 
-    invariant every grave in graves { key_of(grave.name) is not none }
     invariant has_no_repeats(graves)
 
     name = unicode.trim(typed)

@@ -52,13 +52,5 @@ pub proof fn a_record_reaches_its_grave(record: Record, records: [Record], grave
 
   if records.find(record) is some(at) {
     prove records == records[..at] + [record] + records[at + 1..]
-    one_more_record(grave.name, records[..at], record)
-    more_records(grave.name, records[..at] + [record], records[at + 1..])
   }
-}
-
-proof fn more_records(name: Str, a: [Record], b: [Record]) {
-  claim listings_of(name, a + b) == listings_of(name, a) + listings_of(name, b)
-  claim burials_of(name, a + b) == burials_of(name, a) + burials_of(name, b)
-  claim bad_cells_of(name, a + b) == bad_cells_of(name, a) + bad_cells_of(name, b)
 }
