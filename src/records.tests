@@ -119,3 +119,13 @@ test "a note may run over several lines, and have commas" {
   graves = read_files("{graves_header}{listed}", burials_with_notes(["note", note, ""], each(0..5)))
   expect graves[0].burials.map(burial => burial.line) == [2, 3 + note.count("\n")]
 }
+
+test "quote marks can't hide a coffin, however the commas fall" {
+  (others, rows) = each(
+    ("surname,undertaker,minister", `A0,ashes,2024-01-01,90,",","|A1,coffin,2025-06-01,240,",","`),
+    ("note", `A0,coffin,1990-01-01,240,"Moss, J|A1,coffin,2025-06-01,240,oak 72"`),
+    ("undertaker,note", `A0,coffin,1990-01-01,240,"|A1,coffin,2025-06-01,240,",oak`),
+  )
+  burials = "grave,kind,date,depth_cm,{others}\n{rows.replace("|", each("\n", "\r\n", "\r"))}\n"
+  expect read_files("{graves_header}{listed}", burials) fails hidden_row(2)
+}
