@@ -1,3 +1,4 @@
+import random
 import ./cemetery { Grave }
 import ./samples { ashes, burials_header, coffin, day, dug_to, graves_header }
 import ./sheet { BadFile }
@@ -128,4 +129,53 @@ test "quote marks can't hide a coffin, however the commas fall" {
   )
   burials = "grave,kind,date,depth_cm,{others}\n{rows.replace("|", each("\n", "\r\n", "\r"))}\n"
   expect read_files("{graves_header}{listed}", burials) fails hidden_row(2)
+}
+
+// Types a burials file by hand, with a line for each of `names`, and some of `marks` in cells other
+// than the grave's. If `may_be_short`, a line may stop once it has the columns that are read.
+fn typed_burials(edit rng: random.Rng, names: [Str], marks: [Str], may_be_short: Bool) -> Text {
+  var columns: List<Text> = ["grave", "kind", "date", "depth_cm"]
+  for number in 0..rng.between(1, 4) { columns.push("note{number}") }
+  if rng.chance(0.5) { rng.shuffle(edit columns) }
+  last_read = columns.find_last_where(column => not column.starts_with("note"))
+    else panic("four columns are read")
+
+  var lines: List<Text> = [columns.join(",")]
+  for name in names {
+    size = if may_be_short { rng.between(last_read + 1, columns.size) } else { columns.size }
+    var cells = List<Str>()
+    for column in columns[..size] {
+      mark = rng.choice(marks) else panic("there are marks")
+      cells.push(match column[..] {
+        "grave" => name
+        _ if rng.chance(0.3) => mark
+        "kind" => "coffin"
+        "date" => "2025-06-01"
+        "depth_cm" => "240"
+        else => ""
+      })
+    }
+
+    lines.push(cells.join(","))
+  }
+
+  lines.join(if rng.chance(0.5) { "\n" } else { "\r\n" })
+}
+
+test "a file that's typed with stray quote marks is refused, or else loses no row" {
+  (marks, may_be_short): (List<Str>, Bool) = each(
+    ([`"`], false),
+    ([`"`], true),
+    ([`"`, `"Moss`, `"Moss, J`, `72"`, `oak, 72"`, `"Ng, A"`, `""`], false),
+  )
+  var rng = random.new(1), accepted = 0
+  for _ in 0..20_000 {
+    names = ["A1", "A2", "A3", "A4"][..rng.between(2, 4)]
+    burials = typed_burials(edit rng, names, marks, may_be_short)
+    graves = read_files(graves_header, burials) catch _ { continue }
+    if graves.size != names.size { panic("a row of {burials} was lost") }
+    accepted += 1
+  }
+
+  expect accepted > 100
 }
