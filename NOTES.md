@@ -17,6 +17,10 @@ The spec leaves these open. Each has the answer that the program gives today.
   are still decided. With `burial_count`, the grave that lost the row goes for review too.
 - **Does a burial before the tenure began contradict it?** No, since rights are renewed and resold.
   A burial after the tenure ended does.
+- **May a cell run over several lines?** Yes, as spreadsheets save addresses that way. Stray quote
+  marks look the same, and are refused as below. But if a row that they join was also typed without
+  its last cells, one row can still be lost, which only `burial_count` would show. Refusing every cell
+  of several lines would close that gap.
 
 ## Rules that must always hold
 1. No family is promised space unless someone holds the right to bury there on the proposed date.
@@ -31,9 +35,10 @@ The spec leaves these open. Each has the answer that the program gives today.
 - Graves are reported in the order of the graves file, followed by any that only have burials.
 - Grave names, column names and the words in cells match whatever their case, and spaces around them
   are ignored. Rows whose cells are all blank are skipped.
-- A quoted cell may run over several lines. But if the commas in its first and last lines would make
-  those lines whole rows, it's taken for stray quote marks and the file is refused, even if it's a
-  real note. Adding or removing a comma in the note mends that.
+- A row whose quoted cells run over several lines is taken for stray quote marks, and the file is
+  refused, if two of its lines each have enough commas for a whole row, or if such a cell has a comma
+  and both starts and ends with a comma or a line break. That goes for a real note too, which can be
+  mended by putting it on one line.
 - A burial on the proposed date itself counts as a past burial. Today's date plays no part.
 - Past burials aren't judged by today's rest period or soil cover, since the rules may have changed.
 - A grave's contradictions are looked for once it's listed exactly once and all its cells can be

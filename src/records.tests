@@ -116,7 +116,13 @@ test "ditto marks can't hide a second listing" {
 }
 
 test "a note may run over several lines, and have commas" {
-  note = each("\"moved\nin 1950\"", "\"Flat 2, 1 High St,\nLeek, Staffs,\nST13 5AA\"")
+  note = each(
+    "\"moved\nin 1950\"",
+    "\"Flat 2, 1 High St,\nLeek, Staffs,\nST13 5AA\"",
+    "\"Leek, Staffs\n\"",
+    "\"\nLeek, Staffs\"",
+    "\"\n\"",
+  )
   graves = read_files("{graves_header}{listed}", burials_with_notes(["note", note, ""], each(0..5)))
   expect graves[0].burials.map(burial => burial.line) == [2, 3 + note.count("\n")]
 }

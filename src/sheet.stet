@@ -81,14 +81,26 @@ fn bad_file(error: csv.ParseError) -> BadFile {
   BadFile { message: "line {error.line}: {error.kind.message()}" }
 }
 
-// To CSV, two ditto marks in one column are a pair of quotes, which makes the rows between them
-// part of one cell. That cell starts with the rest of its own row, and ends with the start of
-// another.
+const line_breaks = ascii_set("\r\n")
+const cell_ends = ascii_set(",\r\n")
+
+// Whether more than one of a row's lines has enough commas to be a whole row.
+fn spans_whole_rows(cells: [Text]) -> Bool {
+  cells.join(",").split_in(line_breaks).count(line => line.count(",") >= cells.size - 1) > 1
+}
+
+// Whether each of the quote marks around a cell looks like a cell of its own. This finds dittos
+// even in rows that were typed without their last cells.
+fn is_between_dittos(cell: Str) -> Bool {
+  [first, .., last] = cell.split_in(cell_ends) else return false
+  first.is_blank() and last.is_blank() and cell.has(',')
+}
+
+// To CSV, two stray quote marks are a pair, which makes the lines between them part of one row.
 fn refuse_hidden_rows(cells: [Text], line: Size) fails BadFile {
-  for at, cell in cells {
-    (first, some(later)) = cell.cut('\n') else continue
-    last = later.cut_last('\n').1 else later
-    if first.count(",") == cells.size - 1 - at and last.count(",") == at {
+  for cell in cells {
+    if cell.bytes.find_in(line_breaks) is none { continue }
+    if spans_whole_rows(cells) or is_between_dittos(cell) {
       fail BadFile {
         message: "line {line}: a quote mark joins this row to the next, which would hide it",
       }
