@@ -68,6 +68,13 @@ test "a row that can't be tied to a grave stops the reading" {
   }
 }
 
+test "a ditto that a spreadsheet saved isn't the name of a grave" {
+  expect read_rows(
+    listed,
+    "A1,coffin,1990-01-01,300\n\"\"\"\",coffin,2025-06-01,240",
+  ) fails BadFile { message: "line 3: this row names no grave, so it could belong to any" }
+}
+
 test "an empty burials file doesn't pass for empty graves" {
   expect read_files("{graves_header}{listed}", "") fails BadFile {
     message: "the header has no grave column",
