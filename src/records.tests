@@ -75,6 +75,24 @@ test "a ditto that a spreadsheet saved isn't the name of a grave" {
   ) fails BadFile { message: "line 3: this row names no grave, so it could belong to any" }
 }
 
+test "marks alone never name a grave, in either file, but may be part of a name" {
+  marks = Text(`!"#$%&'()*+,-./:;<=>?@[\]^_{|}~ `)
+    + "\u{201c}\u{201d}\u{2033}\u{3003}"  // These are other dittos,
+    + "\u{2013}\u{2014}\u{2026}"          // dashes and dots,
+    + "\u{a0}\u{200b}\u{feff}"            // and what can't be seen.
+  nameless = BadFile { message: "line 2: this row names no grave, so it could belong to any" }
+  for first in marks.chars {
+    for second in marks.chars {
+      cell = "{first}{second}".replace(`"`, `""`)
+      expect read_rows("\"{cell}\",300,1980-01-01,perpetual") fails nameless
+      expect read_rows(listed, "\"{cell}\",coffin,2025-06-01,240") fails nameless
+      for name in ["A", "7", "é", "墓", "Ⅳ"] {
+        expect read_rows("\"{cell}{name}\",300,1980-01-01,perpetual").size == 1
+      }
+    }
+  }
+}
+
 test "an empty burials file doesn't pass for empty graves" {
   expect read_files("{graves_header}{listed}", "") fails BadFile {
     message: "the header has no grave column",
