@@ -35,6 +35,7 @@ The spec leaves these open. Each has the answer that the program gives today.
 - Graves are reported in the order of the graves file, followed by any that only have burials.
 - Grave names, column names and the words in cells match whatever their case, and spaces around them
   are ignored. Rows whose cells are all blank are skipped.
+- A row names no grave if that cell is blank or has only marks, such as `"`, `?` or `-`.
 - A row whose quoted cells run over several lines is taken for stray quote marks, and the file is
   refused, if two of its lines each have enough commas for a whole row, or if such a cell has a comma
   and both starts and ends with a comma or a line break. That goes for a real note too, which can be
