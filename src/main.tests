@@ -70,6 +70,14 @@ test "burials in unlisted graves are warned of, even in a report on another" wit
   })
 }
 
+test "a misspelled burial_count doesn't turn that check off unnoticed" with scenarios {
+  with_records("", "", () => {
+    write_file("graves.csv", "Burial Count,{graves_header}2,A1,240,1980-01-01,perpetual")
+    expect run_command(usual_arguments).stdout
+      .contains("  Count   not checked, as the graves file has no burial_count column\n")
+  })
+}
+
 test "a name can't forge a line of the report" with scenarios {
   with_records("\"A1: COFFIN OR ASHES\nA2\",,1980-01-01,perpetual", "", () => {
     expect run_command(usual_arguments).stdout.lines()[5]
