@@ -119,6 +119,23 @@ test "every small grave gets the heading that the model gives it" {
   }
 }
 
+// A clerk relies on the count to notice a lost row, and may have headed its column in any way.
+fn expect_count_is_checked_or_said_not_to_be(header: Str) {
+  graves = "\"{header.replace(`"`, `""`)}\",{graves_header}1,A1,240,1980-01-01,perpetual"
+  report = report_on(graves, burials_header, usual_rules_text)
+  expect report.contains("A1: NEEDS REVIEW") != report.contains("Count   not checked")
+}
+
+test "a wrong count is noticed or said to be unchecked, under any header" (header: Text) {
+  // A header that repeats another, or looks like rows, gets no report at all.
+  expect_count_is_checked_or_said_not_to_be(header) catch _ {}
+}
+
+test "the same goes for a header that's one slip from burial_count" {
+  (name, at, typed) = ("burial_count", each(0..12), each("", " ", "_", "s", "B"))
+  expect_count_is_checked_or_said_not_to_be("{name[..at]}{typed}{name[at + each(0, 1)..]}")
+}
+
 type Input = graves | burials | rules
 
 // Changes one byte of a file, or cuts the file short there.
