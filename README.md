@@ -21,6 +21,7 @@ Add `--grave A2 --grave B1` to report on just those graves:
       Tenure  current, and its last day is 2065-04-16
       Rest    not over until 2035-04-20, for the coffin of 2015-04-20
       Depth   180 cm free of 240 cm dug, above the coffin of 2015-04-20 at 240 cm (burials line 3)
+      Count   1 burial, and both files agree
 
     B1: NEEDS REVIEW
       - deeper than the dug depth of 180 cm: the coffin of 1979-02-15 at 210 cm (burials line 7)
@@ -43,7 +44,8 @@ coffin or urn.
 | rules | `rule`, `value`, with one row for each rule below |
 
 If the register says how many burials each grave holds, put that in `burial_count`. Without it, a
-burial that was left out of the burials file can't be noticed.
+burial that was left out of the burials file can't be noticed, and each answer says that the count
+wasn't checked.
 
 | Rule | Meaning |
 |-|-|

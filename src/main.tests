@@ -35,6 +35,7 @@ test "the report has the rules, an entry for each grave, and totals" with scenar
         Tenure  current, and perpetual
         Rest    not over until 2035-04-20, for the coffin of 2015-04-20
         Depth   180 cm free of 240 cm dug, above the coffin of 2015-04-20 at 240 cm (burials line 2)
+        Count   not checked, as the graves file has no burial_count column
 
       A2: NEEDS REVIEW
         - dug_depth_cm is missing (graves line 3)
@@ -155,7 +156,7 @@ test "the made-up cemeteries bring up everything that a report can say" with sce
       no coffin is on|over since|not over until 2|after the year 9999
       over since 2027-03-01, for the coffin of 2012-02-29
       not over until 2027-03-01, for the coffin of 2012-02-29
-      no burial is on|above the coffin|above the ashes
+      no burial is on|above the coffin|above the ashes|both files agree|not checked
       is missing|- dug_depth_cm|- tenure_start|- tenure_end|- burial_count is "|- kind|- date is
       - depth_cm|on burials line 2|on burials lines|more than once|before it starts
       but the burials file has|deeper than the dug|too shallow|after the proposed date

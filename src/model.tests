@@ -187,6 +187,12 @@ fn assessment(listing: FileRow, pasts: [Past], rules: LocalRules, date: Str) -> 
     none => "as no burial is on record"
   }
 
+  count = if listing.cells.has("burial_count") {
+    "{pasts.size.with_noun("burial")}, and both files agree"
+  } else {
+    "not checked, as the graves file has no burial_count column"
+  }
+
   is_held = start <= date <= end
   (has_rested, rest_words) = rest(pasts, rules.rest_years, date)
   coffin = answer(is_held, has_rested, rules.coffin_height + rules.coffin_cover, free)
@@ -201,6 +207,7 @@ fn assessment(listing: FileRow, pasts: [Past], rules: LocalRules, date: Str) -> 
       "Tenure  {tenure}",
       "Rest    {rest_words}",
       "Depth   {free} cm free of {dug} cm dug, {below}",
+      "Count   {count}",
     ],
   )
 }

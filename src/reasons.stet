@@ -1,5 +1,5 @@
 // Words the reasons for a verdict, as lines for a clerk to read.
-import ./cemetery { BadCell, Burial, Rules }
+import ./cemetery { BadCell, Burial, Listing, Rules }
 import ./eligibility { Answer, Assessment, Obstacle, Rest, least_depth }
 import ./review { Problem, Verdict }
 
@@ -66,6 +66,14 @@ fn depth_text(assessment: Assessment) -> Text {
   }
 }
 
+// The column is optional, so this is the only sign that its header was misspelled.
+fn count_text(listing: Listing) -> Text {
+  match listing.burial_count {
+    some(count) => "{count.with_noun("burial", "burials")}, and both files agree"
+    none => "not checked, as the graves file has no burial_count column"
+  }
+}
+
 fn obstacle_text(obstacle: Obstacle, least: i128) -> Text {
   match obstacle {
     :tenure => "the tenure isn't current"
@@ -91,6 +99,7 @@ pub fn lines(verdict: Verdict, rules: Rules) -> List<Text> {
       "Tenure  {tenure_text(assessment)}",
       "Rest    {rest_text(assessment.rest)}",
       "Depth   {depth_text(assessment)}",
+      "Count   {count_text(assessment.listing)}",
     ]
   }
 }

@@ -14,6 +14,7 @@ test "an approval says how deep the burial may go" {
     "Tenure  current, and its last day is 2059-12-31",
     "Rest    over since 2010-05-06, for the coffin of 1990-05-06",
     "Depth   150 cm free of 240 cm dug, above the coffin of 1990-05-06 at 210 cm (burials line 2)",
+    "Count   not checked, as the graves file has no burial_count column",
   ]
 }
 
@@ -24,6 +25,7 @@ test "a refusal gives each reason, and the facts behind it" {
     "Tenure  ended on 2059-12-31",
     "Rest    not over until 2070-05-06, for the coffin of 2050-05-06",
     "Depth   90 cm free of 240 cm dug, above the ashes of 2055-01-02 at 120 cm (burials line 2)",
+    "Count   not checked, as the graves file has no burial_count column",
   ]
 }
 
@@ -32,6 +34,7 @@ test "an empty grave says that nothing is on record" {
     "Tenure  doesn't start until 1980-01-01",
     "Rest    none, as no coffin is on record",
     "Depth   240 cm free of 240 cm dug, as no burial is on record",
+    "Count   not checked, as the graves file has no burial_count column",
   ]
 }
 
