@@ -11,12 +11,18 @@ The spec leaves these open. Each has the answer that the program gives today.
   of the new burial, so ashes may lie in the soil that covers a coffin. A layer between burials
   belongs in the depth that each kind takes.
 - **Is a grave with no burial rows empty, or are its records missing?** It's taken as empty, and the
-  report says so. The optional `burial_count` column lets the program tell the two apart.
+  report says so. The optional `burial_count` column lets the program tell the two apart. Without
+  it, a burials file that's out of date or cut short gives approvals. The column could be required.
 - **Can a burial in an unlisted grave be a misspelling of a listed one?** It can, and the program
   can't know which. The unlisted grave goes for review and the report warns of it, but the others
-  are still decided. With `burial_count`, the grave that lost the row goes for review too.
+  are still decided. So A1 can be approved though its latest coffin is under `A 1`, `ditto`, or `A1`
+  with an invisible character. With `burial_count`, the grave that lost the row goes for review too.
+  The other choice is to approve nothing while any burial is in an unlisted grave.
 - **Does a burial before the tenure began contradict it?** No, since rights are renewed and resold.
   A burial after the tenure ended does.
+- **Can a date be too early to believe?** No. A coffin of 2025 that's typed as 1925 or 0025, or an
+  unknown date that's filled in as 1900-01-01, counts as long rested, and the entry quotes that date.
+  A rule that gave the cemetery's opening date would catch some of these.
 - **May a cell run over several lines?** Yes, as spreadsheets save addresses that way. Stray quote
   marks look the same, and are refused as below. But if a row that they join was also typed without
   its last cells, one row can still be lost, which only `burial_count` would show. Refusing every cell
@@ -34,7 +40,8 @@ The spec leaves these open. Each has the answer that the program gives today.
 ## Other rules
 - Graves are reported in the order of the graves file, followed by any that only have burials.
 - Grave names, column names and the words in cells match whatever their case, and spaces around them
-  are ignored. Rows whose cells are all blank are skipped.
+  are ignored. Empty lines are skipped, and so are rows that have a blank cell for each column.
+- A file is refused if two columns have the same name, even if neither is read.
 - A row names no grave if that cell is blank or has only marks, such as `"`, `?` or `-`.
 - A row whose quoted cells run over several lines is taken for stray quote marks, and the file is
   refused, if two of its lines each have enough commas for a whole row, or if such a cell has a comma

@@ -30,7 +30,7 @@ Add `--grave A2 --grave B1` to report on just those graves:
 
 Each answer is for one more burial: "coffin or ashes" doesn't promise room for both. The exit code is
 0 if the report was printed, whatever it says, 2 for a bad option or an unusable file, and 3 if the
-report couldn't be written.
+report couldn't be written (141 for a closed pipe).
 
 ## The files
 All three are UTF-8 CSV with a header row. Columns may be in any order, and others are ignored. Dates
@@ -69,8 +69,9 @@ A grave goes for review when:
 - a coffin and another burial overlap, or the later of the two is the deeper
 
 No report is printed if a rule or a column is missing, a row has the wrong number of cells, or a row
-names no grave, since such a row could belong to any of them. Nor is one printed if quote marks, such
-as two dittos (`"`) in a column, join one row to the next. NOTES.md has the open questions.
+names no grave, since such a row could belong to any of them. Nor is one printed if stray quote marks,
+such as dittos (`"`), are found to join one row to the next. NOTES.md has the open questions, and the
+case in which such marks can be missed.
 
 ## What's proved, and what's tested
 These are proved for any files, rules and date, in any run that produces a report.
@@ -101,9 +102,11 @@ These are proved for any files, rules and date, in any run that produces a repor
 - When a coffin is approved, every coffin that the burials file has for that grave has lain at least
   365 days for each year of the rest.
 
-**Where the proofs stop.** They take a row to be what Stet's CSV library says it is, and they trust
-Stet's libraries to read a date and to say which names match. They end at the facts that go into an
-entry, before those are put into words. They don't say that any file is accepted.
+**Where the proofs stop.** They take a row to be what Stet's CSV library says it is, so they don't
+cover a line that stray quote marks have made part of another row. They trust Stet's libraries to read
+a date and to say which names match, so a burial under a misspelled name counts as another grave's.
+They end at the facts that go into an entry, before those are put into words. They don't say that any
+file is accepted.
 
 **Only tested**
 - which files are accepted or refused, including those where quote marks hide a row
