@@ -110,6 +110,7 @@ file is accepted.
 
 **Only tested**
 - which files are accepted or refused, including those where quote marks hide a row
+- that graves' names match whatever their case
 - reading the rules file and the command line, printing, and the exit codes
 - that a row's line number is where it starts in the file, and that all of its unreadable cells are listed
 - the wording and order of the report, including its headings, the names in the warning and the counts
