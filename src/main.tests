@@ -71,6 +71,150 @@ test "burials in unlisted graves are warned of, even in a report on another" wit
   })
 }
 
+// Rows of the graves file for sound graves of 240 cm, whose tenure never ends.
+fn listed(names: [Str]) -> Text {
+  names.map(name => "{name},240,1920-01-01,perpetual\n").join("")
+}
+
+const usual_heading = """
+  Grave reuse report for a burial on 2027-03-01
+  A coffin takes 60 cm, with 90 cm of soil above.
+  Ashes take 30 cm, with 45 cm of soil above.
+  A coffin rests for 20 years. Ashes may be added during a rest.
+  """
+
+fn warning_of(names: Str) -> Text {
+  """
+    WARNING: burials are recorded in unlisted graves: {names}
+    Check that none is a misspelling of a grave that you mean to offer.
+    """
+}
+
+// The entry for an empty grave that's listed as above.
+fn empty_entry(name: Str) -> Text {
+  """
+    {name}: COFFIN OR ASHES
+      Coffin  yes, at a depth of 150 to 240 cm
+      Ashes   yes, at a depth of 75 to 240 cm
+      Tenure  current, and perpetual
+      Rest    none, as no coffin is on record
+      Depth   240 cm free of 240 cm dug, as no burial is on record
+      Count   not checked, as the graves file has no burial_count column
+    """
+}
+
+test "a grave isn't approved while its latest coffin is under another spelling" with scenarios {
+  with_records(listed(["A1", "A10"]), "A1,coffin,1990-01-01,240\nA 1,coffin,2026-01-01,180", () => {
+    expected = """
+      {usual_heading}
+
+      {warning_of("A 1")}
+
+      A1: NEEDS REVIEW
+        - the unlisted grave "A 1" may be this one (burials line 3)
+
+      {empty_entry("A10")}
+
+      A 1: NEEDS REVIEW
+        - it isn't in the graves file, but is on burials line 3
+
+      3 graves (coffin or ashes: 1, coffin only: 0, ashes only: 0, neither: 0, needs review: 2)
+
+      """
+    expect run_command(usual_arguments) == CommandResult { stdout: expected }
+  })
+}
+
+test "each other spelling is given after the other reasons, with --grave too" with scenarios {
+  burials = """
+    A1,coffin,1990-01-01,270
+    a-01,coffin,2026,180
+    A.1,ashes,2020-01-01,75
+    A-01,ashes,2026-05-01,75
+    """
+  with_records(listed(["A1", "A2"]), burials, () => {
+    expected = """
+      {usual_heading}
+
+      {warning_of("a-01, A.1")}
+
+      A1: NEEDS REVIEW
+        - deeper than the dug depth of 240 cm: the coffin of 1990-01-01 at 270 cm (burials line 2)
+        - the unlisted grave "a-01" may be this one (burials line 3)
+        - the unlisted grave "A.1" may be this one (burials line 4)
+
+      1 grave (coffin or ashes: 0, coffin only: 0, ashes only: 0, neither: 0, needs review: 1)
+
+      """
+    expect run_command("{usual_arguments} --grave a1") == CommandResult { stdout: expected }
+  })
+}
+
+test "listed graves that are alike are decided, unless an unlisted one is too" with scenarios {
+  graves = listed(["1-11", "11-1", "2-22", "22-2"])
+  with_records(graves, "1-11,coffin,1990-01-01,240\n222,coffin,2026-01-01,240", () => {
+    expected = """
+      {usual_heading}
+
+      {warning_of("222")}
+
+      1-11: COFFIN OR ASHES
+        Coffin  yes, at a depth of 150 to 180 cm
+        Ashes   yes, at a depth of 75 to 180 cm
+        Tenure  current, and perpetual
+        Rest    over since 2010-01-01, for the coffin of 1990-01-01
+        Depth   180 cm free of 240 cm dug, above the coffin of 1990-01-01 at 240 cm (burials line 2)
+        Count   not checked, as the graves file has no burial_count column
+
+      {empty_entry("11-1")}
+
+      2-22: NEEDS REVIEW
+        - the unlisted grave "222" may be this one (burials line 3)
+
+      22-2: NEEDS REVIEW
+        - the unlisted grave "222" may be this one (burials line 3)
+
+      222: NEEDS REVIEW
+        - it isn't in the graves file, but is on burials line 3
+
+      5 graves (coffin or ashes: 2, coffin only: 0, ashes only: 0, neither: 0, needs review: 3)
+
+      """
+    expect run_command(usual_arguments) == CommandResult { stdout: expected }
+  })
+}
+
+test "leading zeros don't tell names apart, but other zeros and letters do" with scenarios {
+  burials = "7,coffin,2026-01-01,240\nÖ1,coffin,2026-01-01,240\nditto,ashes,2026-02-01,75"
+  with_records(listed(["007", "70", "É1"]), burials, () => {
+    expected = """
+      {usual_heading}
+
+      {warning_of("7, Ö1, ditto")}
+
+      007: NEEDS REVIEW
+        - the unlisted grave "7" may be this one (burials line 2)
+
+      {empty_entry("70")}
+
+      {empty_entry("É1")}
+
+      7: NEEDS REVIEW
+        - it isn't in the graves file, but is on burials line 2
+
+      Ö1: NEEDS REVIEW
+        - it isn't in the graves file, but is on burials line 3
+
+      ditto: NEEDS REVIEW
+        - it isn't in the graves file, but is on burials line 4
+
+      6 graves (coffin or ashes: 2, coffin only: 0, ashes only: 0, neither: 0, needs review: 4)
+
+      """
+    expect run_command(usual_arguments) == CommandResult { stdout: expected }
+  })
+}
+
 test "a misspelled burial_count doesn't turn that check off unnoticed" with scenarios {
   with_records("", "", () => {
     write_file("graves.csv", "Burial Count,{graves_header}2,A1,240,1980-01-01,perpetual")
