@@ -51,6 +51,20 @@ fn spelling(edit rng: Rng, name: Str) -> Text {
   pick(edit rng, ["{name}", "{name}", name.lower_ascii(), name.upper_ascii(), " {name} "])
 }
 
+// Some of these are like the plot's own name, some are like another plot's, and some like none.
+fn misspelling(edit rng: Rng, number: Int) -> Text {
+  word = pick(edit rng, ["Plot", "Plot", "Plot ", "plot-", "P.lot", "Plot\u{200b}", "Plat"])
+  digits = pick(edit rng, [
+    "{number}",
+    "{number}",
+    "0{number}",
+    "00{number}",
+    "{number}0",
+    "{number / 10}/0{number % 10}",
+  ])
+  "{word}{digits}{pick(edit rng, ["", "", ".", "\u{200b}"])}"
+}
+
 type Cells = Map<Text, Text>
 
 // Returns a grave's row and its burials' rows. The burials are stacked from the top down, each
@@ -151,13 +165,22 @@ pub fn cemetery(seed: Int) -> Cemetery {
     times_listed = if rng.chance(0.1) { pick(edit rng, [0, 0, 2, 3]) } else { 1 }
     listings.grow_by(times_listed, listing)
     burials.extend(its_burials)
+
+    // Rows under other spellings, a few of which are listed graves themselves.
+    while rng.chance(0.15) {
+      other = misspelling(edit rng, number)
+      (other_listing, other_burials) = grave_rows(edit rng, other, rules, year)
+      if rng.chance(0.3) { listings.push(other_listing) }
+      burials.extend(other_burials)
+    }
   }
 
   var columns: List<Text> = ["grave", "dug_depth_cm", "tenure_start", "tenure_end"]
   if rng.chance(0.5) { columns.push("burial_count") }
   var asked = List<Text>()
   for _ in 0..rng.between(1, 8) {
-    name = "Plot{rng.below(20)}"
+    number = rng.below(20)
+    name = if rng.chance(0.2) { misspelling(edit rng, number) } else { "Plot{number}" }
     asked.push(spelling(edit rng, name))
   }
 

@@ -305,6 +305,7 @@ test "the made-up cemeteries bring up everything that a report can say" with sce
       - depth_cm|on burials line 2|on burials lines|more than once|before it starts
       but the burials file has|deeper than the dug|too shallow|after the proposed date
       after the tenure ended|overlaps|is beneath
+      grave "Plot |grave "plot-0|grave "P.lot|grave "Plot\u{200b}|grave "Plot1/0
       """
     expect phrases.replace("\n", "|").split('|').filter(phrase => reports.count(phrase) < 3) == []
   })

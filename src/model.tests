@@ -216,10 +216,33 @@ fn rows_of(name: Str, rows: [FileRow]) -> List<FileRow> {
   rows.filter(row => row.cell("grave").equals_no_case_ascii(name))
 }
 
-fn entry(name: Str, cemetery: Cemetery) -> (Text, List<Text>) {
+// Writes each run of digits as its number, and then keeps the letters and digits, in lower case.
+// The only letters in the made-up names are ASCII.
+fn as_compared(name: Str) -> List<u8> {
+  var numbered = List<u8>()
+  for run in name.bytes.chunks_by(byte => byte.is_digit()) {
+    if run.parse_digits(10) is some(number) {
+      numbered.extend("{number}")
+    } else {
+      numbered.extend(run)
+    }
+  }
+
+  numbered.lower_ascii().filter(byte => byte.is_letter() or byte.is_digit())
+}
+
+fn other_spellings(name: Str, unlisted: [Text], cemetery: Cemetery) -> List<Text> {
+  unlisted.filter(other => as_compared(other) == as_compared(name)).map(other => {
+    line = rows_of(other, cemetery.burials.rows)[0].line
+    "the unlisted grave \"{other}\" may be this one (burials line {line})"
+  })
+}
+
+fn entry(name: Str, unlisted: [Text], cemetery: Cemetery) -> (Text, List<Text>) {
   listings = rows_of(name, cemetery.graves.rows)
   burials = rows_of(name, cemetery.burials.rows)
-  found = problems(listings, burials, cemetery)
+  var found = problems(listings, burials, cemetery)
+  if listings.size > 0 { found += other_spellings(name, unlisted, cemetery) }
   if found.size > 0 { return ("needs review", found.map(problem => "- {problem}")) }
 
   pasts = burials.map(row => past_of(row, cemetery.rules))
@@ -263,7 +286,7 @@ pub fn report(cemetery: Cemetery, asked: [Text]) -> List<Text> {
   } else {
     once_each(asked.map(name => Text(name.trim())))
   } {
-    (label, details) = entry(name, cemetery)
+    (label, details) = entry(name, unlisted, cemetery)
     given.push(label)
     shown = known.first_where(other => other.equals_no_case_ascii(name)) else name
     lines.push("{shown}: {label.upper_ascii()}")
