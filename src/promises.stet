@@ -1,11 +1,11 @@
 // The harm that must never happen, stated from a family's side. These claims deliberately use none
 // of the terms in which the rules themselves are claimed.
 import time { Date }
-import ./cemetery { Burial, Grave, Kind, Rules }
+import ./cemetery { Burial, Grave, Kind, Record, Rules }
 import ./eligibility { least_depth }
 import ./periods { Years, has_lain }
 import ./records { are_records_of, holds_both_files }
-import ./register { Register, a_record_reaches_its_grave, is_gathered_from, is_same_grave }
+import ./register { Register, a_record_reaches_its_grave, are_alike, is_gathered_from, is_in_graves_file, is_same_grave }
 import ./review { Verdict, judge }
 import ./sheet { Table, TableRow, cell_under, is_filled, is_table_of }
 
@@ -157,5 +157,23 @@ pub proof fn no_coffin_in_the_file_is_overlooked(
         prove record.content is :burial(burial) and grave.burials.has(burial)
       }
     }
+  }
+}
+
+// Any row under a name like an offered grave's is accounted for, as its own or another listed
+// grave's. That holds whether or not the row can be read, and for a report on chosen graves.
+pub proof fn no_stray_burial_may_be_in_an_offered_grave(
+  register: Register,
+  asked: [Text],
+  rules: Rules,
+  date: Date,
+  grave: Grave,
+  record: Record,
+) {
+  require register.graves().has(grave) or register.select(asked).has(grave)
+  require register.records.has(record), are_alike(record.name, grave.name)
+  spec verdict = judge(grave, rules, date)
+  claim if offers_coffin(verdict) or offers_ashes(verdict) {
+    is_in_graves_file(record.name, register.records)
   }
 }

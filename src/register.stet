@@ -10,6 +10,30 @@ pub fn key_of(name: Str) -> Text? { unicode.name_key(name) }
 
 pub spec fn is_same_grave(a: Str, b: Str) -> Bool { key_of(a) == key_of(b) }
 
+// Unicode counts a few invisible fillers as letters.
+fn is_letter_or_digit(char: Char) -> Bool {
+  (unicode.is_letter(char) or unicode.is_digit(char)) and not unicode.is_default_ignorable(char)
+}
+
+// Takes the leading zeros off each run of 0 to 9, and then keeps only the letters and digits.
+fn bare_form(key: Str) -> Text {
+  var bare = ""
+  for run in key.char_list().chunks_by(char => char is '0'..='9') {
+    start = run.find_where(char => char != '0') else run.size - 1
+    for char in run[start..] {
+      if is_letter_or_digit(char) { bare.push_char(char) }
+    }
+  }
+
+  bare
+}
+
+// Two names are alike if they have the same likeness. It's made from the key, so case is ignored,
+// and an accent counts even if it was typed as a mark of its own. It's none only as a key is.
+fn likeness_of(name: Str) -> Text? { bare_form(try key_of(name)) }
+
+pub spec fn are_alike(a: Str, b: Str) -> Bool { likeness_of(a) == likeness_of(b) }
+
 pub spec fn has_no_repeats(graves: [Grave]) -> Bool {
   every j in 0..graves.size {
     every i in 0..j { not is_same_grave(graves[i].name, graves[j].name) }
@@ -53,7 +77,7 @@ pub spec fn is_gathered_from(grave: Grave, records: [Record]) -> Bool {
     and grave.bad_cells == bad_cells_of(grave.name, records)
 }
 
-spec fn is_in_graves_file(name: Str, records: [Record]) -> Bool {
+pub spec fn is_in_graves_file(name: Str, records: [Record]) -> Bool {
   any record in records {
     is_same_grave(record.name, name) and record.is_from_graves_file()
   }

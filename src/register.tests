@@ -1,0 +1,28 @@
+test "marks, spaces, case and leading zeros don't tell names apart" {
+  expect likeness_of(each("A1", "A 1", "a-01", "A/001.", "A\u{a0}1", "#a_1")) == "a1"
+  expect likeness_of("Nord-Öst 02") == likeness_of("NORDÖST2")
+}
+
+test "other letters and digits do, in any script" {
+  expect likeness_of(each("A10", "É1", "A", "A1b", "1A", "A1墓", "A1\u{662}")) != "a1"
+}
+
+test "zeros come off each run before the runs are joined, and a run of zeros keeps one" {
+  expect likeness_of("01-011") == "111"
+  expect likeness_of("1-00") == "10"
+  expect likeness_of("A0-1") == "a01"
+  expect likeness_of("00100") == "100"
+  expect likeness_of("000") == "0"
+  expect likeness_of("\u{660}\u{661}") == "\u{660}\u{661}"  // Only 0 to 9 make a run.
+}
+
+test "an accent counts, however it was typed" {
+  expect likeness_of(each("É1", "é 1", "E\u{301}-01")) == "é1"
+}
+
+test "no invisible character tells names apart" {
+  for code in 0..=0x10ffff {
+    char = Char.of(u32(code)) else continue
+    if unicode.is_default_ignorable(char) { expect likeness_of("{char}A{char}1{char}") == "a1" }
+  }
+}
