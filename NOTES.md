@@ -13,11 +13,6 @@ The spec leaves these open. Each has the answer that the program gives today.
 - **Is a grave with no burial rows empty, or are its records missing?** It's taken as empty, and the
   report says so. The optional `burial_count` column lets the program tell the two apart. Without
   it, a burials file that's out of date or cut short gives approvals. The column could be required.
-- **Can a burial in an unlisted grave be a misspelling of a listed one?** It can, and the program
-  can't know which. The unlisted grave goes for review and the report warns of it, but the others
-  are still decided. So A1 can be approved though its latest coffin is under `A 1`, `ditto`, or `A1`
-  with an invisible character. With `burial_count`, the grave that lost the row goes for review too.
-  The other choice is to approve nothing while any burial is in an unlisted grave.
 - **Does a burial before the tenure began contradict it?** No, since rights are renewed and resold.
   A burial after the tenure ended does.
 - **Can a date be too early to believe?** No. A coffin of 2025 that's typed as 1925 or 0025, or an
@@ -36,6 +31,7 @@ The spec leaves these open. Each has the answer that the program gives today.
 4. A grave whose records are missing or contradictory goes for review, and is never approved.
 5. No family is turned away from a grave whose records are sound and that meets every rule.
 6. Every grave that either file names is in the full report once, with the reasons for its answer.
+7. A grave is never approved while an unlisted grave has a name like its own.
 
 ## Other rules
 - Graves are reported in the order of the graves file, followed by any that only have burials.
@@ -54,4 +50,10 @@ The spec leaves these open. Each has the answer that the program gives today.
 - The records don't give a past burial's height, so it's taken from today's rules. Two coffins that
   lie closer than that, or an urn inside a coffin's depth, go for review as an overlap.
 - A review lists at most one overlap or out-of-order burial for each coffin.
-- A grave that `--grave` names and neither file has goes for review.
+- A grave that `--grave` names and neither file has goes for review. It's neither listed nor
+  unlisted, so it's like no other grave.
+- A listed grave's review ends with a line for each unlisted grave that's like it, even if its own
+  rows can't be read. Those lines follow the full report's order, with `--grave` too.
+- When names are compared for likeness, letters and digits of any script count. An accent that's typed
+  as a mark of its own is first joined to its letter, so `É1` is never like `E1`. Invisible characters
+  never count, nor do signs such as `Ⅳ` or `½`.

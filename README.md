@@ -67,6 +67,13 @@ A grave goes for review when:
 - its tenure ends before it starts, or its `burial_count` doesn't match the burials file
 - a burial is below the dug depth, partly above ground, or dated after the proposed date or the tenure
 - a coffin and another burial overlap, or the later of the two is the deeper
+- it's listed, and an unlisted grave (one that only the burials file has) has a name like its own
+
+To compare two names, the leading zeros come off each run of the digits 0 to 9 (a run of only zeros
+keeps one), then all but letters and digits is dropped, and case is ignored. So `A 1` and `a-01` are
+like `A1`, and `A10` and `É1` are not. No burial is moved, and listed graves that are only like each
+other, such as `1-11` and `11-1`, are decided separately. Any other misspelling, such as `ditto`, gets
+only the warning about unlisted graves, so the grave that was meant can still be approved.
 
 No report is printed if a rule or a column is missing, a row has the wrong number of cells, or a row
 names no grave, since such a row could belong to any of them. Nor is one printed if stray quote marks,

@@ -38,12 +38,17 @@ pub type RecordFile = graves | burials
 // A cell that's blank, or that doesn't hold what its column should.
 pub data BadCell { file: RecordFile, line: Size, column: Text, text: Text, expected: Text }
 
+// A grave that only the burials file has, and the first line on which it's named.
+pub data Unlisted { name: Text, line: Size }
+
 // All that the files say about one grave. A row with a bad cell appears only in `bad_cells`.
+// If the grave is listed, `lookalikes` has the unlisted graves whose names are like its own.
 pub data Grave {
   name: Text,
   listings: List<Listing> = [],
   burials: List<Burial> = [],
   bad_cells: List<BadCell> = [],
+  lookalikes: List<Unlisted> = [],
 }
 
 pub type Content = listing(Listing) | burial(Burial) | unreadable(List<BadCell>)

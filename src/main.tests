@@ -150,6 +150,24 @@ test "each other spelling is given after the other reasons, with --grave too" wi
   })
 }
 
+test "only a listed grave is told of another spelling, and only a row makes one" with scenarios {
+  graves = "A1,,1920-01-01,perpetual\n{listed(["B1", "B1", "C1"])}"
+  with_records(graves, "\"A\n1\",,,\nA.1,ashes,2020-01-01,75\nb01,,,", () => {
+    asked = ["A.1", "A1", "A/1", "B1", "C.1", "C1"].map(name => " --grave {name}").join("")
+    expect run_command(usual_arguments + asked).stdout.split_text("\n\n").list()[2..8] == [
+      "A.1: NEEDS REVIEW\n  - it isn't in the graves file, but is on burials line 4",
+      "A1: NEEDS REVIEW\n  - dug_depth_cm is missing (graves line 2)\n"
+        + "  - the unlisted grave \"A\u{fffd}1\" may be this one (burials line 2)\n"
+        + "  - the unlisted grave \"A.1\" may be this one (burials line 4)",
+      "A/1: NEEDS REVIEW\n  - it isn't in the graves file",
+      "B1: NEEDS REVIEW\n  - it's listed more than once (graves lines 3, 4)\n"
+        + "  - the unlisted grave \"b01\" may be this one (burials line 5)",
+      "C.1: NEEDS REVIEW\n  - it isn't in the graves file",
+      empty_entry("C1"),
+    ]
+  })
+}
+
 test "listed graves that are alike are decided, unless an unlisted one is too" with scenarios {
   graves = listed(["1-11", "11-1", "2-22", "22-2"])
   with_records(graves, "1-11,coffin,1990-01-01,240\n222,coffin,2026-01-01,240", () => {

@@ -5,7 +5,10 @@ import ./cemetery { Burial, Grave, Kind, Record, Rules }
 import ./eligibility { least_depth }
 import ./periods { Years, has_lain }
 import ./records { are_records_of, holds_both_files }
-import ./register { Register, a_record_reaches_its_grave, are_alike, is_gathered_from, is_in_graves_file, is_same_grave }
+import ./register {
+  Register, a_record_reaches_its_grave, are_alike, is_gathered_from, is_in_graves_file,
+  is_same_grave,
+}
 import ./review { Verdict, judge }
 import ./sheet { Table, TableRow, cell_under, is_filled, is_table_of }
 
@@ -172,6 +175,7 @@ pub proof fn no_stray_burial_may_be_in_an_offered_grave(
 ) {
   require register.graves().has(grave) or register.select(asked).has(grave)
   require register.records.has(record), are_alike(record.name, grave.name)
+
   spec verdict = judge(grave, rules, date)
   claim if offers_coffin(verdict) or offers_ashes(verdict) {
     is_in_graves_file(record.name, register.records)

@@ -35,6 +35,8 @@ fn problem_text(problem: Problem) -> Text {
     :overlap(a, b) => "{burial_text(a)} overlaps {burial_text(b)}"
     :beneath_earlier(later, earlier) =>
       "buried later but deeper: {burial_text(later)} is beneath {burial_text(earlier)}"
+    :lookalike(other) =>
+      "the unlisted grave \"{other.name}\" may be this one (burials line {other.line})"
   }
 }
 

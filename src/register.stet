@@ -1,6 +1,6 @@
 // Gathers the rows of the graves file and the burials file by grave.
 import unicode
-import ./cemetery { BadCell, Burial, Content, Grave, Listing, Record }
+import ./cemetery { BadCell, Burial, Content, Grave, Listing, Record, Unlisted }
 
 part proofs/register
 
@@ -87,7 +87,22 @@ fn is_listed(grave: Grave) -> Bool {
   not grave.listings.is_empty() or grave.bad_cells.any(cell => cell.file is :graves)
 }
 
-// `records` is all that has been added. Only proofs use it, so it takes no memory.
+fn as_unlisted(grave: Grave) -> Unlisted {
+  lines = grave.burials.map(burial => burial.line) + grave.bad_cells.map(cell => cell.line)
+  Unlisted { name: grave.name, line: lines.min() else panic("some row names each grave") }
+}
+
+type UnlistedByLikeness = Map<Text, List<Unlisted>>
+
+fn with_lookalikes(grave: Grave, unlisted: UnlistedByLikeness) -> Grave {
+  if unlisted.is_empty() or not is_listed(grave) { return grave }
+
+  likeness = likeness_of(grave.name) else panic("every name has a likeness")
+  Grave { ..grave, lookalikes: unlisted.get(likeness) else [] }
+}
+
+// `records` is all that has been added. Only proofs use it, so it takes no memory. A grave's
+// lookalikes depend on both files, so they're left out of `by_key`, and added as it's handed out.
 pub type Register { by_key: Map<Text, Grave>, pub readonly records: ProofOnly<List<Record>> }
   claim every key, grave in @by_key { key_of(grave.name) == key }
   claim every _, grave in @by_key { is_gathered_from(grave, @records) }
@@ -127,6 +142,18 @@ pub fn Register.add(edit self, name: Str, take content: Content) {
   }
 }
 
+fn Register.unlisted_by_likeness(self) -> UnlistedByLikeness {
+  var unlisted = UnlistedByLikeness()
+  for _, grave in @by_key {
+    if is_listed(grave) { continue }
+
+    likeness = likeness_of(grave.name) else panic("every name has a likeness")
+    unlisted.get_or_insert(likeness, []).push(as_unlisted(grave))
+  }
+
+  unlisted
+}
+
 // Lists the graves in the order in which they were first named.
 pub fn Register.graves(self) -> List<Grave> {
   claim every grave in result { is_gathered_from(grave, @records) }
@@ -140,7 +167,8 @@ pub fn Register.graves(self) -> List<Grave> {
 
   claim has_no_repeats(result)
 
-  @by_key.values()
+  unlisted = @unlisted_by_likeness()
+  @by_key.map((_, grave) => with_lookalikes(grave, unlisted))
 }
 
 // A grave that neither file names has no records, and so goes for review.
@@ -174,6 +202,7 @@ pub fn Register.select(self, names: [Text]) -> List<Grave> {
     }
   }
 
+  unlisted = @unlisted_by_likeness()
   var keys = Set<Text>(), graves = List<Grave>()
   for at, typed in names {
     invariant every key: Text {
@@ -188,7 +217,7 @@ pub fn Register.select(self, names: [Text]) -> List<Grave> {
 
     name = unicode.trim(typed)
     key = key_of(name) else panic("every name has a key")
-    if keys.add(key) { graves.push(@find(name, key)) }
+    if keys.add(key) { graves.push(with_lookalikes(@find(name, key), unlisted)) }
   }
 
   graves

@@ -89,7 +89,8 @@ fn entry(name: Str, verdict: Verdict, rules: Rules) -> Text {
 
 // Reports on the graves that `asked` names, or on all of them if it's empty.
 pub fn text(take register: Register, asked: [Text], rules: Rules, date: Date) -> Text {
-  // Each grave has one entry, which depends on no other grave, and the totals count those entries.
+  // Each grave has one entry, which is made from that Grave alone, and the totals count those
+  // entries.
   spec listed = if asked.size == 0 { (old register).graves() } else { (old register).select(asked) }
   claim result
     == heading(rules, date)

@@ -1,6 +1,6 @@
 // Finds gaps and contradictions in a grave's records. Only a grave that has none is assessed.
 import time { Date }
-import ./cemetery { BadCell, Burial, Grave, Listing, Rules }
+import ./cemetery { BadCell, Burial, Grave, Listing, Rules, Unlisted }
 import ./eligibility { Assessment, assess }
 import ./periods { Tenure }
 
@@ -16,6 +16,7 @@ pub type Problem =
   | after_tenure(Burial, last_day: Date)
   | overlap(Burial, Burial)
   | beneath_earlier(later: Burial, earlier: Burial)
+  | lookalike(Unlisted)
 
 pub type Verdict = review(List<Problem>) | assessed(Assessment)
 
@@ -50,6 +51,7 @@ spec fn is_stacked(burials: [Burial], rules: Rules) -> Bool {
 // Whether a grave's records are complete and agree with each other.
 pub spec fn is_sound(grave: Grave, rules: Rules, date: Date) -> Bool {
   grave.bad_cells.size == 0
+    and grave.lookalikes.size == 0
     and grave.listings.size == 1
     and listing_is_sound(grave.listings[0], grave.burials.size)
     and (every burial in grave.burials { burial_is_sound(burial, grave.listings[0], rules, date) })
@@ -108,9 +110,10 @@ spec fn is_stacking_fault(problem: Problem, burials: [Burial], rules: Rules) -> 
 }
 
 // Whether a problem is true of a grave, down to each line, date and depth that it quotes. A row
-// that couldn't be read might be a listing or a burial, so then no other problem is certain.
+// that couldn't be read might be a listing or a burial, so then no contradiction is certain.
 spec fn is_true_of(problem: Problem, grave: Grave, rules: Rules, date: Date) -> Bool {
   if problem is :bad_cell(cell) { return grave.bad_cells.has(cell) }
+  if problem is :lookalike(unlisted) { return grave.lookalikes.has(unlisted) }
   grave.bad_cells.size == 0 and match problem {
     :not_listed(lines) =>
       grave.listings.size == 0 and lines == grave.burials.map(burial => burial.line)
@@ -209,9 +212,7 @@ fn stacking_problems(burials: [Burial], rules: Rules) -> List<Problem> {
   problems
 }
 
-fn problems_in(grave: Grave, rules: Rules, date: Date) -> List<Problem> {
-  claim result.is_empty() == is_sound(grave, rules, date)
-
+fn problems_in_own_rows(grave: Grave, rules: Rules, date: Date) -> List<Problem> {
   // With a row unread, the other checks would report problems that aren't there.
   if not grave.bad_cells.is_empty() { return grave.bad_cells.map(cell => Problem.bad_cell(cell)) }
   match grave.listings {
@@ -221,6 +222,12 @@ fn problems_in(grave: Grave, rules: Rules, date: Date) -> List<Problem> {
       + stacking_problems(grave.burials, rules)
     else => [:listed_again(grave.listings.map(listing => listing.line))]
   }
+}
+
+fn problems_in(grave: Grave, rules: Rules, date: Date) -> List<Problem> {
+  claim result.is_empty() == is_sound(grave, rules, date)
+
+  problems_in_own_rows(grave, rules, date) + grave.lookalikes.map(other => Problem.lookalike(other))
 }
 
 pub fn judge(grave: Grave, rules: Rules, date: Date) -> Verdict {

@@ -1,5 +1,6 @@
 #!/bin/sh
-# Runs the built program on a very large cemetery, and on one very crowded grave.
+# Runs the built program on a very large cemetery, on one with many misspelled graves, and on one
+# very crowded grave.
 set -eu
 
 cat > rules.csv <<END
@@ -27,6 +28,16 @@ awk 'BEGIN {
   }
 }'
 expect_totals '500,000 graves (coffin or ashes: 125,000, coffin only: 0, ashes only: 125,000, neither: 125,000, needs review: 125,000)'
+
+awk 'BEGIN {
+  print "grave,dug_depth_cm,tenure_start,tenure_end" > "graves.csv"
+  print "grave,kind,date,depth_cm" > "burials.csv"
+  for (i = 0; i < 200000; i++) {
+    print "G" i ",300,1950-01-01,perpetual" > "graves.csv"
+    print (i % 2 == 0 ? "g-0" : "H") i ",coffin,2026-01-01,300" > "burials.csv"
+  }
+}'
+expect_totals '400,000 graves (coffin or ashes: 100,000, coffin only: 0, ashes only: 0, neither: 0, needs review: 300,000)'
 
 awk 'BEGIN {
   print "grave,dug_depth_cm,tenure_start,tenure_end" > "graves.csv"
