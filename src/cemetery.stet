@@ -11,7 +11,14 @@ pub type Kind = coffin | ashes
 // The depth that one burial takes up, and the soil that has to lie above it.
 pub data Space { height: Depth, cover: Cover }
 
-pub data Rules { coffin: Space, ashes: Space, rest_years: Years, ashes_during_rest: Bool }
+// `opened_on` is the day that the cemetery opened, if the rules give it.
+pub data Rules {
+  coffin: Space,
+  ashes: Space,
+  rest_years: Years,
+  ashes_during_rest: Bool,
+  opened_on: Date? = none,
+}
 
 pub fn Rules.space(self, kind: Kind) -> Space {
   match kind {

@@ -333,6 +333,10 @@ test "a file that can't be used is named, and nothing is approved" with scenario
     write_file("rules.csv", "rule,value")
     expect run_command(usual_arguments)
       == refusal("rules.csv: the rule coffin_height_cm is missing")
+
+    write_file("rules.csv", "{usual_rules_text}\nopened_on,1921")
+    expect run_command(usual_arguments)
+      == refusal("rules.csv: opened_on has to be a date (YYYY-MM-DD)")
   })
 }
 

@@ -44,12 +44,13 @@ pub proof fn the_outcome_follows_the_rules(grave: Grave, rules: Rules, date: Dat
 fn heading(rules: Rules, date: Date) -> Text {
   rest = rules.rest_years.with_noun("year", "years")
   ashes = if rules.ashes_during_rest { "may" } else { "may not" }
+  opening = if rules.opened_on is some(day) { "The cemetery opened on {day}.\n" } else { "" }
   """
     Grave reuse report for a burial on {date}
     A coffin takes {rules.coffin.height} cm, with {rules.coffin.cover} cm of soil above.
     Ashes take {rules.ashes.height} cm, with {rules.ashes.cover} cm of soil above.
     A coffin rests for {rest}. Ashes {ashes} be added during a rest.
-
+    {opening}
     """
 }
 

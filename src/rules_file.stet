@@ -1,4 +1,5 @@
 // Reads the local rules. None has a default, since a guess could approve what a cemetery forbids.
+import time { Date }
 import ./cemetery { Rules, Space }
 import ./sheet { BadFile }
 
@@ -9,6 +10,7 @@ type Rule =
   | ashes_cover_cm
   | rest_years
   | ashes_during_rest
+  | opened_on
 
 type Values { by_rule: Map<Rule, Text> }
 
@@ -35,6 +37,13 @@ fn Values.yes_or_no(self, rule: Rule) -> Bool {
   }
 }
 
+// The rule may be left out. But a blank may be a date that was lost, so it's refused.
+fn Values.optional_date(self, rule: Rule) -> Date? {
+  text = try @by_rule.get(rule)
+  if Date.parse(text) is some(date) { return date }
+  fail BadFile { message: "{rule.name} has to be a date (YYYY-MM-DD)" }
+}
+
 pub fn read(text: Str) -> Rules {
   var values = Values { by_rule: Map() }
   var rows = sheet.open(text, ["rule", "value"])
@@ -53,5 +62,6 @@ pub fn read(text: Str) -> Rules {
     ashes: values.space(:ashes_height_cm, :ashes_cover_cm),
     rest_years: values.number(:rest_years, least: 0),
     ashes_during_rest: values.yes_or_no(:ashes_during_rest),
+    opened_on: values.optional_date(:opened_on),
   }
 }

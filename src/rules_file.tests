@@ -1,4 +1,4 @@
-import ./samples { usual_rules, usual_rules_text }
+import ./samples { day, usual_rules, usual_rules_text }
 
 // Returns the error for the usual rules with one change.
 fn error_after(from: Str, to: Str) -> Text {
@@ -30,6 +30,16 @@ test "a value has to fit its rule" {
   expect error_after("90", "-1") == "coffin_cover_cm has to be a whole number, 0 or more"
   expect error_after("90", "0") == "no error"
   expect error_after("yes", "maybe") == "ashes_during_rest has to be yes or no"
+}
+
+test "the opening may be left out, or else is one date" {
+  expect read(usual_rules_text).opened_on is none
+  expect read("{usual_rules_text}\n Opened_On , 1921-05-02 ")
+    == Rules { ..usual_rules, opened_on: day("1921-05-02") }
+  expect error_after("yes", "yes\nopened_on,{each("", " ", "1921", "1921-02-29", "02/05/1921")}")
+    == "opened_on has to be a date (YYYY-MM-DD)"
+  expect error_after("yes", "yes\nopened_on,1921-05-02\nopened_on,1921-05-02")
+    == "line 9: opened_on is given twice"
 }
 
 test "a file that isn't a table of rules is refused" {
