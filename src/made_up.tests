@@ -9,6 +9,7 @@ pub data LocalRules {
   ashes_cover: Int,
   rest_years: Int,
   ashes_during_rest: Bool,
+  opened_on: Text? = none,
 }
 
 pub data FileRow { line: Int, cells: Map<Text, Text> }
@@ -20,6 +21,7 @@ pub data Cemetery { rules: LocalRules, date: Text, graves: File, burials: File, 
 pub fn LocalRules.file_text(self) -> Text {
   """
     rule,value
+    {if @opened_on is some(day) { "opened_on,{day}" } else { "" }}
     ashes_during_rest,{if @ashes_during_rest { "yes" } else { "no" }}
     rest_years,{@rest_years}
     ashes_cover_cm,{@ashes_cover}
@@ -139,7 +141,7 @@ fn write_file(edit rng: Rng, take columns: List<Text>, take rows: List<Cells>) -
 
 pub fn cemetery(seed: Int) -> Cemetery {
   var rng = random.new(seed)
-  rules = LocalRules {
+  var rules = LocalRules {
     coffin_height: pick(edit rng, [1, 60, 75]),
     coffin_cover: pick(edit rng, [0, 76, 90]),
     ashes_height: pick(edit rng, [2, 30, 80]),
@@ -157,6 +159,12 @@ pub fn cemetery(seed: Int) -> Cemetery {
     (2000, "01-01"),
     (9999, "12-31"),
   ])
+
+  // The opening may be later than a tenure's dates, or even than the proposed date.
+  if rng.chance(0.4) {
+    age = pick(edit rng, [0, 1, 15, 20, 110, 110, 150])
+    rules.opened_on = "{year - age}-{pick(edit rng, ["01-01", "03-01", "03-02", "12-31"])}"
+  }
 
   // Some names start with others, as Plot1 and Plot10 do.
   var listings = List<Cells>(), burials = List<Cells>()

@@ -399,7 +399,7 @@ test "the made-up cemeteries bring up everything that a report can say" with sce
       is missing|- dug_depth_cm|- tenure_start|- tenure_end|- burial_count is "|- kind|- date is
       - depth_cm|on burials line 2|on burials lines|more than once|before it starts
       but the burials file has|deeper than the dug|too shallow|after the proposed date
-      after the tenure ended|overlaps|is beneath
+      after the tenure ended|overlaps|is beneath|The cemetery opened|before the cemetery opened
       grave "Plot |grave "plot-0|grave "P.lot|grave "Plot\u{200b}|grave "Plot1/0
       """
     expect phrases.replace("\n", "|").split('|').filter(phrase => reports.count(phrase) < 3) == []

@@ -83,7 +83,7 @@ fn clashes(pasts: [Past]) -> List<Text> {
   found
 }
 
-fn contradictions(listing: FileRow, pasts: [Past], date: Str) -> List<Text> {
+fn contradictions(listing: FileRow, pasts: [Past], rules: LocalRules, date: Str) -> List<Text> {
   (start, end) = (listing.word("tenure_start"), listing.word("tenure_end"))
   dug = listing.number("dug_depth_cm")
   place = "(graves line {listing.line})"
@@ -110,6 +110,10 @@ fn contradictions(listing: FileRow, pasts: [Past], date: Str) -> List<Text> {
     if past.date > end {
       found.push("dated after the tenure ended on {end}: {past.words}")
     }
+
+    if rules.opened_on is some(opened) and past.date < opened {
+      found.push("dated before the cemetery opened on {opened}: {past.words}")
+    }
   }
 
   found + clashes(pasts)
@@ -130,7 +134,7 @@ fn problems(listings: [FileRow], burials: [FileRow], cemetery: Cemetery) -> List
 
   if listings.size == 1 {
     pasts = burials.map(row => past_of(row, cemetery.rules))
-    return contradictions(listings[0], pasts, cemetery.date)
+    return contradictions(listings[0], pasts, cemetery.rules, cemetery.date)
   }
 
   if burials.size == 0 { return ["it isn't in the graves file"] }
@@ -268,8 +272,9 @@ pub fn report(cemetery: Cemetery, asked: [Text]) -> List<Text> {
     "Ashes take {rules.ashes_height} cm, with {rules.ashes_cover} cm of soil above.",
     "A coffin rests for {rules.rest_years.with_noun("year")}. Ashes "
       + "{if rules.ashes_during_rest { "may" } else { "may not" }} be added during a rest.",
-    "",
   ]
+  if rules.opened_on is some(opened) { lines.push("The cemetery opened on {opened}.") }
+  lines.push("")
 
   known =
     once_each((cemetery.graves.rows + cemetery.burials.rows).map(row => Text(row.cell("grave"))))

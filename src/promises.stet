@@ -51,6 +51,16 @@ pub proof fn no_coffin_is_disturbed_early(grave: Grave, rules: Rules, date: Date
   }
 }
 
+// A date that can't be right may hide a recent burial, so no offer depends on one.
+pub proof fn no_offer_relies_on_an_impossible_date(grave: Grave, rules: Rules, date: Date) {
+  spec verdict = judge(grave, rules, date)
+  claim if offers_coffin(verdict) or offers_ashes(verdict) {
+    every burial in grave.burials {
+      burial.date <= date and if rules.opened_on is some(opened) { opened <= burial.date }
+    }
+  }
+}
+
 pub proof fn no_remains_are_dug_into(grave: Grave, rules: Rules, date: Date) {
   claim if judge(grave, rules, date) is :assessed(assessment) {
     every answer in [assessment.coffin, assessment.ashes] {
