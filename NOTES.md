@@ -15,9 +15,6 @@ The spec leaves these open. Each has the answer that the program gives today.
   it, a burials file that's out of date or cut short gives approvals. The column could be required.
 - **Does a burial before the tenure began contradict it?** No, since rights are renewed and resold.
   A burial after the tenure ended does.
-- **Can a date be too early to believe?** No. A coffin of 2025 that's typed as 1925 or 0025, or an
-  unknown date that's filled in as 1900-01-01, counts as long rested, and the entry quotes that date.
-  A rule that gave the cemetery's opening date would catch some of these.
 - **May a cell run over several lines?** Yes, as spreadsheets save addresses that way. Stray quote
   marks look the same, and are refused as below. But if a row that they join was also typed without
   its last cells, one row can still be lost, which only `burial_count` would show. Refusing every cell
@@ -32,6 +29,7 @@ The spec leaves these open. Each has the answer that the program gives today.
 5. No family is turned away from a grave whose records are sound and that meets every rule.
 6. Every grave that either file names is in the full report once, with the reasons for its answer.
 7. A grave is never approved while an unlisted grave has a name like its own.
+8. A grave with a burial dated before the stated opening is never approved.
 
 ## Other rules
 - Graves are reported in the order of the graves file, followed by any that only have burials.

@@ -41,7 +41,7 @@ coffin or urn.
 |-|-|
 | graves | `grave`, `dug_depth_cm`, `tenure_start`, `tenure_end` (its last day, or `perpetual`), and optionally `burial_count` |
 | burials | `grave`, `kind` (`coffin` or `ashes`), `date`, `depth_cm` |
-| rules | `rule`, `value`, with one row for each rule below |
+| rules | `rule`, `value`, with one row for each rule below, though `opened_on` may be left out |
 
 If the register says how many burials each grave holds, put that in `burial_count`. Without it, a
 burial that was left out of the burials file can't be noticed, and each answer says that the count
@@ -53,6 +53,12 @@ wasn't checked.
 | `coffin_cover_cm`, `ashes_cover_cm` | The soil required between the surface and the top of a new burial |
 | `rest_years` | How long a coffin must lie undisturbed |
 | `ashes_during_rest` | `yes` if ashes may be added during a rest, or `no` |
+| `opened_on` | Optional: the date on which the cemetery opened. The report's heading repeats it |
+
+`opened_on` catches a burial that's typed as `0025-06-01`, or exported as `1899-12-30`. The day itself
+is sound, and tenure dates and the proposed date aren't judged by it. Without it no date is too early,
+so such a coffin counts as long rested. Even with it, a wrong year after the opening can't be noticed.
+If the rule is blank, isn't a date or is given twice, the rules file is refused.
 
 ## How a grave is decided
 A grave can take a burial when all three of these hold:
@@ -66,6 +72,7 @@ A grave goes for review when:
 - one of its cells is blank or unreadable, or it isn't in the graves file exactly once
 - its tenure ends before it starts, or its `burial_count` doesn't match the burials file
 - a burial is below the dug depth, partly above ground, or dated after the proposed date or the tenure
+- a burial is dated before `opened_on`, if the rules give it
 - a coffin and another burial overlap, or the later of the two is the deeper
 - it's listed, and an unlisted grave (one that only the burials file has) has a name like its own
 

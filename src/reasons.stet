@@ -32,6 +32,8 @@ fn problem_text(problem: Problem) -> Text {
     :above_ground(burial) => "too shallow to be wholly underground: {burial_text(burial)}"
     :after_proposed_date(burial) => "dated after the proposed date: {burial_text(burial)}"
     :after_tenure(burial, last) => "dated after the tenure ended on {last}: {burial_text(burial)}"
+    :before_opening(burial, opened) =>
+      "dated before the cemetery opened on {opened}: {burial_text(burial)}"
     :overlap(a, b) => "{burial_text(a)} overlaps {burial_text(b)}"
     :beneath_earlier(later, earlier) =>
       "buried later but deeper: {burial_text(later)} is beneath {burial_text(earlier)}"

@@ -14,6 +14,7 @@ pub type Problem =
   | above_ground(Burial)
   | after_proposed_date(Burial)
   | after_tenure(Burial, last_day: Date)
+  | before_opening(Burial, opened_on: Date)
   | overlap(Burial, Burial)
   | beneath_earlier(later: Burial, earlier: Burial)
   | lookalike(Unlisted)
@@ -30,6 +31,7 @@ spec fn burial_is_sound(burial: Burial, listing: Listing, rules: Rules, date: Da
     and burial.depth <= listing.dug_depth
     and burial.date <= date
     and not (listing.tenure.end is :last_day(last) and last < burial.date)
+    and not (rules.opened_on is some(opened) and burial.date < opened)
 }
 
 spec fn rests_on(upper: Burial, lower: Burial, rules: Rules) -> Bool {
@@ -87,6 +89,8 @@ spec fn is_burial_fault(
     :after_proposed_date(burial) => burials.has(burial) and burial.date > date
     :after_tenure(burial, last) =>
       burials.has(burial) and listing.tenure.end == :last_day(last) and burial.date > last
+    :before_opening(burial, opened) =>
+      burials.has(burial) and rules.opened_on == opened and burial.date < opened
     else => false
   }
 }
@@ -161,6 +165,10 @@ fn burial_problems(burials: [Burial], listing: Listing, rules: Rules, date: Date
     if burial.date > date { problems.push(:after_proposed_date(burial)) }
     if listing.tenure.end is :last_day(last) and burial.date > last {
       problems.push(:after_tenure(burial, last))
+    }
+
+    if rules.opened_on is some(opened) and burial.date < opened {
+      problems.push(:before_opening(burial, opened))
     }
   }
 

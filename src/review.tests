@@ -59,6 +59,22 @@ test "a past burial can't be after the proposed date" {
   expect problems_with([late]) == [:after_proposed_date(late)]
 }
 
+test "the opening judges only burials, and is the last of a burial's own faults" {
+  opened = day("2070-01-01")
+  rules = Rules { ..usual_rules, opened_on: opened }
+  date = day("2027-03-01")
+  expect judge(Grave { name: "A1", listings: [dug_to(300)] }, rules, date) is :assessed(_)
+
+  urn = ashes("2069-12-31", 301)
+  expect judge(Grave { name: "A1", listings: [dug_to(300)], burials: [urn] }, rules, date)
+    == :review([
+      :below_dug_depth(urn, 300),
+      :after_proposed_date(urn),
+      :after_tenure(urn, day("2059-12-31")),
+      :before_opening(urn, opened),
+    ])
+}
+
 test "nothing shares a coffin's space, but urns may stand side by side" {
   lower = coffin("1990-01-01", 300)
   upper = coffin("1990-01-01", 241)
