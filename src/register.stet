@@ -87,18 +87,63 @@ fn is_listed(grave: Grave) -> Bool {
   not grave.listings.is_empty() or grave.bad_cells.any(cell => cell.file is :graves)
 }
 
+spec fn is_first_line(line: Int, burials: [Burial], bad_cells: [BadCell]) -> Bool {
+  ((any burial in burials { burial.line == line }) or any cell in bad_cells { cell.line == line })
+    and (every burial in burials { line <= burial.line })
+    and every cell in bad_cells { line <= cell.line }
+}
+
+spec fn is_unlisted_in(other: Unlisted, records: [Record]) -> Bool {
+  not is_in_graves_file(other.name, records)
+    and (any record in records { record.name == other.name })
+    and is_first_line(
+      other.line,
+      burials_of(other.name, records),
+      bad_cells_of(other.name, records),
+    )
+}
+
+// Whether a listed grave's lookalikes are all the unlisted graves that are like it, and no others.
+// Any other grave has none.
+pub spec fn has_its_lookalikes(grave: Grave, records: [Record]) -> Bool {
+  if not is_in_graves_file(grave.name, records) { return grave.lookalikes.size == 0 }
+  (every other in grave.lookalikes {
+    is_unlisted_in(other, records) and are_alike(other.name, grave.name)
+  })
+    and every record in records {
+      if are_alike(record.name, grave.name) and not is_in_graves_file(record.name, records) {
+        any other in grave.lookalikes { is_same_grave(other.name, record.name) }
+      }
+    }
+}
+
 fn as_unlisted(grave: Grave) -> Unlisted {
+  claim result.name == grave.name and is_first_line(result.line, grave.burials, grave.bad_cells)
+
   lines = grave.burials.map(burial => burial.line) + grave.bad_cells.map(cell => cell.line)
   Unlisted { name: grave.name, line: lines.min() else panic("some row names each grave") }
 }
 
 type UnlistedByLikeness = Map<Text, List<Unlisted>>
 
-fn with_lookalikes(grave: Grave, unlisted: UnlistedByLikeness) -> Grave {
-  if unlisted.is_empty() or not is_listed(grave) { return grave }
+spec fn has_only_unlisted(unlisted: UnlistedByLikeness, records: [Record]) -> Bool {
+  every likeness, group in unlisted {
+    every other in group {
+      likeness_of(other.name) == likeness and is_unlisted_in(other, records)
+    }
+  }
+}
 
-  likeness = likeness_of(grave.name) else panic("every name has a likeness")
-  Grave { ..grave, lookalikes: unlisted.get(likeness) else [] }
+spec fn has_name(unlisted: UnlistedByLikeness, name: Str) -> Bool {
+  likeness_of(name) is some(likeness)
+    and unlisted.get(likeness) is some(group)
+    and any other in group { is_same_grave(other.name, name) }
+}
+
+spec fn are_unlisted_of(unlisted: UnlistedByLikeness, records: [Record]) -> Bool {
+  has_only_unlisted(unlisted, records) and every record in records {
+    is_in_graves_file(record.name, records) or has_name(unlisted, record.name)
+  }
 }
 
 // `records` is all that has been added. Only proofs use it, so it takes no memory. A grave's
@@ -106,6 +151,7 @@ fn with_lookalikes(grave: Grave, unlisted: UnlistedByLikeness) -> Grave {
 pub type Register { by_key: Map<Text, Grave>, pub readonly records: ProofOnly<List<Record>> }
   claim every key, grave in @by_key { key_of(grave.name) == key }
   claim every _, grave in @by_key { is_gathered_from(grave, @records) }
+  claim every _, grave in @by_key { grave.lookalikes.size == 0 }
   claim every _, grave in @by_key {
     any record in @records { record.name == grave.name }
   }
@@ -143,8 +189,21 @@ pub fn Register.add(edit self, name: Str, take content: Content) {
 }
 
 fn Register.unlisted_by_likeness(self) -> UnlistedByLikeness {
+  claim are_unlisted_of(result, @records)
+
+  prove every _, grave in @by_key {
+    is_listed(grave) == is_in_graves_file(grave.name, @records)
+  } by {
+    listed_means_in_graves_file(grave, @records)
+  }
+
   var unlisted = UnlistedByLikeness()
   for _, grave in @by_key {
+    invariant has_only_unlisted(unlisted, @records)
+    invariant every key, done in @by_key {
+      _rest.has(key) or is_listed(done) or has_name(unlisted, done.name)
+    }
+
     if is_listed(grave) { continue }
 
     likeness = likeness_of(grave.name) else panic("every name has a likeness")
@@ -154,9 +213,30 @@ fn Register.unlisted_by_likeness(self) -> UnlistedByLikeness {
   unlisted
 }
 
+fn Register.with_lookalikes(self, grave: Grave, unlisted: UnlistedByLikeness) -> Grave {
+  claim result == Grave { ..grave, lookalikes: result.lookalikes }
+  claim if are_unlisted_of(unlisted, @records)
+      and is_gathered_from(grave, @records)
+      and grave.lookalikes.size == 0 {
+    has_its_lookalikes(result, @records)
+  }
+
+  prove if is_gathered_from(grave, @records) {
+    is_listed(grave) == is_in_graves_file(grave.name, @records)
+  } by {
+    listed_means_in_graves_file(grave, @records)
+  }
+
+  if unlisted.is_empty() or not is_listed(grave) { return grave }
+
+  likeness = likeness_of(grave.name) else panic("every name has a likeness")
+  Grave { ..grave, lookalikes: unlisted.get(likeness) else [] }
+}
+
 // Lists the graves in the order in which they were first named.
 pub fn Register.graves(self) -> List<Grave> {
   claim every grave in result { is_gathered_from(grave, @records) }
+  claim every grave in result { has_its_lookalikes(grave, @records) }
   claim every record in @records {
     any grave in result { is_same_grave(grave.name, record.name) }
   }
@@ -168,14 +248,15 @@ pub fn Register.graves(self) -> List<Grave> {
   claim has_no_repeats(result)
 
   unlisted = @unlisted_by_likeness()
-  @by_key.map((_, grave) => with_lookalikes(grave, unlisted))
+  @by_key.map((_, grave) => @with_lookalikes(grave, unlisted))
 }
 
 // A grave that neither file names has no records, and so goes for review.
 fn Register.find(self, name: Str, key: Str) -> Grave {
   proved require key_of(name) == key
   claim key_of(result.name) == key and is_gathered_from(result, @records)
-  claim every grave in @graves() {
+  claim result.lookalikes.size == 0
+  claim every _, grave in @by_key {
     if is_same_grave(grave.name, result.name) { grave == result }
   }
 
@@ -185,6 +266,7 @@ fn Register.find(self, name: Str, key: Str) -> Grave {
 // Returns the graves with these names, once each.
 pub fn Register.select(self, names: [Text]) -> List<Grave> {
   claim every grave in result { is_gathered_from(grave, @records) }
+  claim every grave in result { has_its_lookalikes(grave, @records) }
   claim every name in names {
     any grave in result { is_same_grave(grave.name, unicode.trim(name)) }
   }
@@ -196,8 +278,9 @@ pub fn Register.select(self, names: [Text]) -> List<Grave> {
   claim has_no_repeats(result)
 
   // A chosen grave is just as it is in the full list.
+  spec full_list = @graves()
   claim every chosen in result {
-    every grave in @graves() {
+    every grave in full_list {
       if is_same_grave(grave.name, chosen.name) { grave == chosen }
     }
   }
@@ -214,10 +297,16 @@ pub fn Register.select(self, names: [Text]) -> List<Grave> {
     }
 
     invariant has_no_repeats(graves)
+    invariant every grave in graves { has_its_lookalikes(grave, @records) }
+    invariant every chosen in graves {
+      every _, grave in @by_key {
+        if is_same_grave(grave.name, chosen.name) { chosen == @with_lookalikes(grave, unlisted) }
+      }
+    }
 
     name = unicode.trim(typed)
     key = key_of(name) else panic("every name has a key")
-    if keys.add(key) { graves.push(with_lookalikes(@find(name, key), unlisted)) }
+    if keys.add(key) { graves.push(@with_lookalikes(@find(name, key), unlisted)) }
   }
 
   graves
@@ -225,9 +314,11 @@ pub fn Register.select(self, names: [Text]) -> List<Grave> {
 
 // Lists the names that the burials file has, and the graves file doesn't.
 pub fn Register.unlisted_names(self) -> List<Text> {
-  claim every name: Text {
-    result.has(name)
-      == any grave in @graves() { grave.name == name and not is_in_graves_file(name, @records) }
+  claim if @graves() returns graves {
+    every name: Text {
+      result.has(name)
+        == any grave in graves { grave.name == name and not is_in_graves_file(name, @records) }
+    }
   }
 
   prove every _, grave in @by_key {
