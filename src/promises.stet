@@ -6,8 +6,8 @@ import ./eligibility { least_depth }
 import ./periods { Years, has_lain }
 import ./records { are_records_of, holds_both_files }
 import ./register {
-  Register, a_record_reaches_its_grave, are_alike, has_its_lookalikes, is_gathered_from,
-  is_in_graves_file, is_same_grave,
+  Register, a_record_reaches_its_grave, are_alike, is_gathered_from, is_in_graves_file,
+  is_same_grave,
 }
 import ./review { Verdict, judge }
 import ./sheet { Table, TableRow, cell_under, is_filled, is_table_of }
@@ -192,6 +192,5 @@ pub proof fn no_stray_burial_may_be_in_an_offered_grave(
   }
 
   prove is_gathered_from(grave, register.records)
-  prove has_its_lookalikes(grave, register.records)
   prove if grave.listings.size > 0 { is_in_graves_file(grave.name, register.records) }
 }

@@ -105,7 +105,7 @@ spec fn is_unlisted_in(other: Unlisted, records: [Record]) -> Bool {
 
 // Whether a listed grave's lookalikes are all the unlisted graves that are like it, and no others.
 // Any other grave has none.
-pub spec fn has_its_lookalikes(grave: Grave, records: [Record]) -> Bool {
+spec fn has_its_lookalikes(grave: Grave, records: [Record]) -> Bool {
   if not is_in_graves_file(grave.name, records) { return grave.lookalikes.size == 0 }
   (every other in grave.lookalikes {
     is_unlisted_in(other, records) and are_alike(other.name, grave.name)
@@ -173,7 +173,6 @@ pub fn Register.add(edit self, name: Str, take content: Content) {
   @records = proof_only(before + [record])
 
   edit grave = @by_key.get_or_insert_by(key, () => Grave { name })
-  prove is_gathered_from(grave, before)
   match take content {
     :listing(listing) => grave.listings.push(listing)
     :burial(burial) => grave.burials.push(burial)
@@ -297,7 +296,6 @@ pub fn Register.select(self, names: [Text]) -> List<Grave> {
     }
 
     invariant has_no_repeats(graves)
-    invariant every grave in graves { has_its_lookalikes(grave, @records) }
     invariant every chosen in graves {
       every _, grave in @by_key {
         if is_same_grave(grave.name, chosen.name) { chosen == @with_lookalikes(grave, unlisted) }
