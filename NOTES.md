@@ -1,24 +1,9 @@
 # Notes
 
 ## Open questions
-The spec leaves these open. Each has the answer that the program gives today.
-
-- **Do ashes stand in the way of a coffin?** Yes. Nothing is dug through, lifted or placed beside
-  anything else, so a new burial has to fit above the shallowest remains, even after the rest.
-  Shallow ashes therefore close a grave to coffins and to more ashes, though they never restart the
-  rest. A cemetery that lifts urns, or sets them side by side, will get refusals that it could waive.
-- **Is the required soil also needed between burials?** No. It's measured from the surface to the top
-  of the new burial, so ashes may lie in the soil that covers a coffin. A layer between burials
-  belongs in the depth that each kind takes.
-- **Is a grave with no burial rows empty, or are its records missing?** It's taken as empty, and the
-  report says so. The optional `burial_count` column lets the program tell the two apart. Without
-  it, a burials file that's out of date or cut short gives approvals. The column could be required.
-- **Does a burial before the tenure began contradict it?** No, since rights are renewed and resold.
-  A burial after the tenure ended does.
-- **May a cell run over several lines?** Yes, as spreadsheets save addresses that way. Stray quote
-  marks look the same, and are refused as below. But if a row that they join was also typed without
-  its last cells, one row can still be lost, which only `burial_count` would show. Refusing every cell
-  of several lines would close that gap.
+- **Should a slip inside a number be caught too?** Zeros come off before anything is dropped, as the
+  owner's rule says, so a space or an invisible character in front of a zero starts a new run. `A1 05`
+  is like `A15`, and not like `A105`, which gets only the warning and can still be approved.
 
 ## Rules that must always hold
 1. No family is promised space unless someone holds the right to bury there on the proposed date.
@@ -32,12 +17,17 @@ The spec leaves these open. Each has the answer that the program gives today.
 8. A grave with a burial dated before the stated opening is never approved.
 
 ## Other rules
+- Ashes stand in a new burial's way, even after the rest. Nothing is dug through, lifted or placed
+  beside anything else, so shallow ashes close a grave to coffins and to more ashes.
+- Soil is required only above the new burial, so ashes may lie in the soil that covers a coffin.
+- A grave with no burial rows is empty, and the report says so. `burial_count` is optional.
+- A burial before the tenure began is sound, since rights are renewed and resold.
 - Graves are reported in the order of the graves file, followed by any that only have burials.
 - Grave names, column names and the words in cells match whatever their case, and spaces around them
   are ignored. Empty lines are skipped, and so are rows that have a blank cell for each column.
 - A file is refused if two columns have the same name, even if neither is read.
 - A row names no grave if that cell is blank or has only marks, such as `"`, `?` or `-`.
-- A row whose quoted cells run over several lines is taken for stray quote marks, and the file is
+- A quoted cell may run over several lines. But its row is taken for stray quote marks, and the file is
   refused, if two of its lines each have enough commas for a whole row, or if such a cell has a comma
   and both starts and ends with a comma or a line break. That goes for a real note too, which can be
   mended by putting it on one line.

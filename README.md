@@ -82,10 +82,11 @@ like `A1`, and `A10` and `É1` are not. No burial is moved, and listed graves th
 other, such as `1-11` and `11-1`, are decided separately. Any other misspelling, such as `ditto`, gets
 only the warning about unlisted graves, so the grave that was meant can still be approved.
 
-No report is printed if a rule or a column is missing, a row has the wrong number of cells, or a row
-names no grave, since such a row could belong to any of them. Nor is one printed if stray quote marks,
-such as dittos (`"`), are found to join one row to the next. NOTES.md has the open questions, and the
-case in which such marks can be missed.
+No report is printed if a required rule or column is missing, a row has the wrong number of cells, or
+a row names no grave, since such a row could belong to any of them. Nor is one printed if stray quote
+marks, such as dittos (`"`), are found to join one row to the next. One rare case can be missed: if a
+row that they join was also typed without its last cells, a row can be lost, which only
+`burial_count` would show. NOTES.md has the finer rules.
 
 ## What's proved, and what's tested
 These are proved for any files, rules and date, in any run that produces a report.
@@ -105,6 +106,10 @@ These are proved for any files, rules and date, in any run that produces a repor
 - Each reason is true of the grave, and carries the dates, depths and line numbers of the rows at fault.
 - Once a grave is listed exactly once and its cells can be read, every contradiction is listed, except
   that some overlaps and out-of-order burials may be left out.
+- A listed grave's review names every unlisted grave that's like it, with its first line, and no other.
+  So no grave is approved while one like it is unlisted, with `--grave` too, and even if the unlisted
+  grave's rows can't be read. Which names are alike is only tested.
+- No grave is approved that has a burial dated before `opened_on`. Reading that rule is only tested.
 
 **Answers**
 - Any other grave is approved for a coffin, or for ashes, exactly when the three tests pass, and a
@@ -117,17 +122,18 @@ These are proved for any files, rules and date, in any run that produces a repor
   365 days for each year of the rest.
 
 **Where the proofs stop.** They take a row to be what Stet's CSV library says it is, so they don't
-cover a line that stray quote marks have made part of another row. They trust Stet's libraries to read
-a date and to say which names match, so a burial under a misspelled name counts as another grave's.
-They end at the facts that go into an entry, before those are put into words. They don't say that any
-file is accepted.
+cover a line that stray quote marks have made part of another row. They trust Stet's libraries to
+read a date and to say which names match, so a burial under a misspelled name counts as another
+grave's. They take the comparison that finds like names as given. They end at the facts that go into
+an entry, before those are put into words. They don't say that any file is accepted.
 
 **Only tested**
 - which files are accepted or refused, including those where quote marks hide a row
-- that graves' names match whatever their case
+- that graves' names match whatever their case, and which names are alike
 - reading the rules file and the command line, printing, and the exit codes
 - that a row's line number is where it starts in the file, and that all of its unreadable cells are listed
-- the wording and order of the report, including its headings, the names in the warning and the counts
+- the wording and order of the report, including its headings, the names in the warning and the counts,
+  and that a review names each unlisted grave only once
 
 One test makes up hundreds of cemeteries, with varied rules, dates and mistakes, and compares every
 line that the command prints, with and without `--grave`, with an independent model's. Another
