@@ -1,24 +1,31 @@
 # Notes
 
 ## Open questions
-- **Should a slip inside a number be caught too?** Zeros come off before anything is dropped, as the
-  owner's rule says, so a space or an invisible character in front of a zero starts a new run. `A1 05`
-  is like `A15`, and not like `A105`, which gets only the warning and can still be approved.
+None.
 
 ## Rules that must always hold
 1. No family is promised space unless someone holds the right to bury there on the proposed date.
 2. No coffin is approved while any coffin in the grave is still resting. Ashes never restart a rest.
-3. An approved burial fits: it's within the dug depth, above everyone already there, and has the
-   required soil over it.
+3. An approved burial fits: it's within the dug depth, and has the required soil over it. It's above
+   everyone already there, except the urns that it stands beside or that are lifted for it.
 4. A grave whose records are missing or contradictory goes for review, and is never approved.
 5. No family is turned away from a grave whose records are sound and that meets every rule.
 6. Every grave that either file names is in the full report once, with the reasons for its answer.
 7. A grave is never approved while an unlisted grave has a name like its own.
 8. A grave with a burial dated before the stated opening is never approved.
+9. No coffin is ever moved or dug past.
+10. An urn is moved only if the entry names it, and it has room to go back under its soil.
+11. No approval overfills a level.
 
 ## Other rules
-- Ashes stand in a new burial's way, even after the rest. Nothing is dug through, lifted or placed
-  beside anything else, so shallow ashes close a grave to coffins and to more ashes.
+- Ashes stand in a new burial's way, even after the rest, unless `urns_per_level` lets more ashes go
+  beside them or `lift_urns` lets a coffin go under them.
+- Only the top level is shared. An urn that overlaps it counts toward its limit, and one that only
+  overlaps such an urn doesn't.
+- Urns are lifted only for a coffin, and all together: never just those that are in its way.
+- A refusal says that the top level is full even if more ashes there would lack their soil too.
+- A Space line looks only at depth, so it's given even if the tenure will end before the rest does.
+- A count of urns has commas from 1,000 up, as the report's other counts do.
 - Soil is required only above the new burial, so ashes may lie in the soil that covers a coffin.
 - A grave with no burial rows is empty, and the report says so. `burial_count` is optional.
 - A burial before the tenure began is sound, since rights are renewed and resold.
@@ -45,3 +52,5 @@
 - When names are compared for likeness, letters and digits of any script count. An accent that's typed
   as a mark of its own is first joined to its letter, so `É1` is never like `E1`. Invisible characters
   never count, nor do signs such as `Ⅳ` or `½`.
+- Zeros come off a name before anything is dropped, so a space or an invisible character in front of a
+  zero starts a new run. `A1 05` is like `A15`, and not like `A105`, which gets only the warning.
