@@ -1,6 +1,7 @@
 // Decides whether a grave can take a coffin or ashes, taking its records at their word.
 import time { Date }
 import ./cemetery { Burial, Kind, Listing, Rules }
+import ./depths { Room, depth_needed, is_clear_to, room_in }
 import ./periods { TenureStatus, has_lain, rest_over_from }
 
 // `buried` is the date of the latest coffin.
@@ -8,10 +9,6 @@ pub type Rest =
   | no_coffin
   | over(buried: Date, since: Date)
   | running(buried: Date, over_from: Date?)
-
-// The undisturbed ground runs from the surface down to `depth`, where it meets either the
-// shallowest burial or the bottom of the grave.
-pub data Room { depth: Int, above: Burial? }
 
 pub type Obstacle = tenure | rest | depth
 
@@ -34,18 +31,6 @@ pub spec fn Assessment.answer(self, kind: Kind) -> Answer {
 pub spec fn has_rested(burials: [Burial], rules: Rules, date: Date) -> Bool {
   every burial in burials {
     burial.kind is :ashes or has_lain(burial.date, rules.rest_years, date)
-  }
-}
-
-// Whether digging down to `depth` stays inside the grave and reaches nobody's remains.
-pub spec fn is_clear_to(depth: Int, listing: Listing, burials: [Burial], rules: Rules) -> Bool {
-  depth <= listing.dug_depth and every burial in burials { depth <= burial.top(rules) }
-}
-
-pub spec fn depth_needed(kind: Kind, rules: Rules) -> Int {
-  match kind {
-    :coffin => rules.coffin.height + rules.coffin.cover
-    :ashes => rules.ashes.height + rules.ashes.cover
   }
 }
 
@@ -87,22 +72,6 @@ spec fn Rest.is_true_of(self, burials: [Burial], rules: Rules, date: Date) -> Bo
   }
 }
 
-// Whether a Room is all of the clear ground, and names what lies under it.
-spec fn Room.is_true_of(self, listing: Listing, burials: [Burial], rules: Rules) -> Bool {
-  is_clear_to(@depth, listing, burials, rules) and match @above {
-    some(burial) => burials.has(burial) and burial.top(rules) == @depth
-    none => @depth == listing.dug_depth
-  }
-}
-
-// The shallowest depth for the base of a new burial. The sum of two rules may not fit in an Int.
-pub fn least_depth(kind: Kind, rules: Rules) -> i128 {
-  claim result == depth_needed(kind, rules)
-
-  space = rules.space(kind)
-  i128(space.height) + space.cover
-}
-
 fn rest_on(date: Date, burials: [Burial], rules: Rules) -> Rest {
   claim (result is not :running(_, _)) == has_rested(burials, rules, date)
   claim result.is_true_of(burials, rules, date)
@@ -112,19 +81,6 @@ fn rest_on(date: Date, burials: [Burial], rules: Rules) -> Rest {
   match rest_over_from(latest.date, rules.rest_years) {
     some(first) if first <= date => :over(latest.date, first)
     over_from => :running(latest.date, over_from)
-  }
-}
-
-fn room_in(listing: Listing, burials: [Burial], rules: Rules) -> Room {
-  claim result.is_true_of(listing, burials, rules)
-  claim not is_clear_to(result.depth + 1, listing, burials, rules)
-
-  match burials.min_by(burial => burial.top(rules)) {
-    some(shallowest) if shallowest.top(rules) < listing.dug_depth => Room {
-      depth: shallowest.top(rules),
-      above: shallowest,
-    }
-    _ => Room { depth: listing.dug_depth, above: none }
   }
 }
 

@@ -2,7 +2,7 @@
 // of the terms in which the rules themselves are claimed.
 import time { Date }
 import ./cemetery { Burial, Grave, Kind, Record, Rules }
-import ./eligibility { least_depth }
+import ./depths { least_depth }
 import ./periods { Years, has_lain }
 import ./records { are_records_of, holds_both_files }
 import ./register {

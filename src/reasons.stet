@@ -1,6 +1,7 @@
 // Words the reasons for a verdict, as lines for a clerk to read.
 import ./cemetery { BadCell, Burial, Listing, Rules }
-import ./eligibility { Answer, Assessment, Obstacle, Rest, least_depth }
+import ./depths { least_depth }
+import ./eligibility { Answer, Assessment, Obstacle, Rest }
 import ./review { Problem, Verdict }
 
 fn burial_text(burial: Burial) -> Text {

@@ -1,0 +1,47 @@
+// Works out the depths at which a new burial fits in a grave, taking its records at their word.
+import ./cemetery { Burial, Kind, Listing, Rules }
+
+// The undisturbed ground runs from the surface down to `depth`, where it meets either the
+// shallowest burial or the bottom of the grave.
+pub data Room { depth: Int, above: Burial? }
+
+// Whether digging down to `depth` stays inside the grave and reaches nobody's remains.
+pub spec fn is_clear_to(depth: Int, listing: Listing, burials: [Burial], rules: Rules) -> Bool {
+  depth <= listing.dug_depth and every burial in burials { depth <= burial.top(rules) }
+}
+
+pub spec fn depth_needed(kind: Kind, rules: Rules) -> Int {
+  match kind {
+    :coffin => rules.coffin.height + rules.coffin.cover
+    :ashes => rules.ashes.height + rules.ashes.cover
+  }
+}
+
+// Whether a Room is all of the clear ground, and names what lies under it.
+pub spec fn Room.is_true_of(self, listing: Listing, burials: [Burial], rules: Rules) -> Bool {
+  is_clear_to(@depth, listing, burials, rules) and match @above {
+    some(burial) => burials.has(burial) and burial.top(rules) == @depth
+    none => @depth == listing.dug_depth
+  }
+}
+
+// The shallowest depth for the base of a new burial. The sum of two rules may not fit in an Int.
+pub fn least_depth(kind: Kind, rules: Rules) -> i128 {
+  claim result == depth_needed(kind, rules)
+
+  space = rules.space(kind)
+  i128(space.height) + space.cover
+}
+
+pub fn room_in(listing: Listing, burials: [Burial], rules: Rules) -> Room {
+  claim result.is_true_of(listing, burials, rules)
+  claim not is_clear_to(result.depth + 1, listing, burials, rules)
+
+  match burials.min_by(burial => burial.top(rules)) {
+    some(shallowest) if shallowest.top(rules) < listing.dug_depth => Room {
+      depth: shallowest.top(rules),
+      above: shallowest,
+    }
+    _ => Room { depth: listing.dug_depth, above: none }
+  }
+}
