@@ -5,6 +5,12 @@ import ./cemetery { Burial, Kind, Listing, Rules }
 // shallowest burial or the bottom of the grave.
 pub data Room { depth: Int, above: Burial? }
 
+// A new burial's base may lie at any depth from `least` to `most`.
+pub data Place { least: Int, most: Int }
+
+// Places are listed from the shallowest down.
+pub type Fit = at(List<Place>) | too_shallow
+
 // Whether digging down to `depth` stays inside the grave and reaches nobody's remains.
 pub spec fn is_clear_to(depth: Int, listing: Listing, burials: [Burial], rules: Rules) -> Bool {
   depth <= listing.dug_depth and every burial in burials { depth <= burial.top(rules) }
@@ -14,6 +20,39 @@ pub spec fn depth_needed(kind: Kind, rules: Rules) -> Int {
   match kind {
     :coffin => rules.coffin.height + rules.coffin.cover
     :ashes => rules.ashes.height + rules.ashes.cover
+  }
+}
+
+// Whether a new burial may have its base at `depth`.
+pub spec fn fits_at(
+  depth: Int,
+  kind: Kind,
+  listing: Listing,
+  burials: [Burial],
+  rules: Rules,
+) -> Bool {
+  depth >= depth_needed(kind, rules) and is_clear_to(depth, listing, burials, rules)
+}
+
+// Whether it fits at some depth.
+pub spec fn has_depth_for(kind: Kind, listing: Listing, burials: [Burial], rules: Rules) -> Bool {
+  is_clear_to(depth_needed(kind, rules), listing, burials, rules)
+}
+
+pub spec fn is_offered(depth: Int, places: [Place]) -> Bool {
+  any place in places { place.least <= depth <= place.most }
+}
+
+// Whether the places have every depth at which the burial fits, and no other.
+pub spec fn are_places_for(
+  places: [Place],
+  kind: Kind,
+  listing: Listing,
+  burials: [Burial],
+  rules: Rules,
+) -> Bool {
+  places.size > 0 and (every place in places { place.least <= place.most }) and every depth: Int {
+    is_offered(depth, places) == fits_at(depth, kind, listing, burials, rules)
   }
 }
 
@@ -43,5 +82,14 @@ pub fn room_in(listing: Listing, burials: [Burial], rules: Rules) -> Room {
       above: shallowest,
     }
     _ => Room { depth: listing.dug_depth, above: none }
+  }
+}
+
+pub fn fit(kind: Kind, room: Room, rules: Rules) -> Fit {
+  least = least_depth(kind, rules)
+  if least > room.depth {
+    :too_shallow
+  } else {
+    :at([Place { least: Int(least), most: room.depth }])
   }
 }

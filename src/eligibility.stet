@@ -1,7 +1,7 @@
 // Decides whether a grave can take a coffin or ashes, taking its records at their word.
 import time { Date }
 import ./cemetery { Burial, Kind, Listing, Rules }
-import ./depths { Room, depth_needed, is_clear_to, room_in }
+import ./depths { Fit, Place, Room, are_places_for, fit, has_depth_for, room_in }
 import ./periods { TenureStatus, has_lain, rest_over_from }
 
 // `buried` is the date of the latest coffin.
@@ -12,8 +12,7 @@ pub type Rest =
 
 pub type Obstacle = tenure | rest | depth
 
-// An approval gives the depth at which the new burial's base can lie.
-pub type Answer = yes(base: Int) | no(List<Obstacle>)
+pub type Answer = yes(List<Place>) | no(List<Obstacle>)
 
 pub data Assessment {
   listing: Listing,
@@ -44,7 +43,7 @@ pub spec fn can_take(
 ) -> Bool {
   listing.tenure.covers(date)
     and (has_rested(burials, rules, date) or (kind is :ashes and rules.ashes_during_rest))
-    and is_clear_to(depth_needed(kind, rules), listing, burials, rules)
+    and has_depth_for(kind, listing, burials, rules)
 }
 
 spec fn is_latest_coffin(buried: Date, burials: [Burial]) -> Bool {
@@ -84,16 +83,24 @@ fn rest_on(date: Date, burials: [Burial], rules: Rules) -> Rest {
   }
 }
 
-fn answer_for(kind: Kind, tenure: TenureStatus, rest: Rest, room: Room, rules: Rules) -> Answer {
-  space = rules.space(kind)
+fn answer_for(
+  kind: Kind,
+  tenure: TenureStatus,
+  rest: Rest,
+  take found: Fit,
+  rules: Rules,
+) -> Answer {
   waits_for_rest = kind is :coffin or not rules.ashes_during_rest
 
   var obstacles = List<Obstacle>()
   if tenure is not :current { obstacles.push(:tenure) }
   if waits_for_rest and rest is :running(_, _) { obstacles.push(:rest) }
-  if room.depth < space.height or room.depth - space.height < space.cover { obstacles.push(:depth) }
+  match take found {
+    :at(places) => if obstacles.is_empty() { return :yes(places) }
+    :too_shallow => obstacles.push(:depth)
+  }
 
-  if obstacles.is_empty() { :yes(room.depth) } else { :no(obstacles) }
+  :no(obstacles)
 }
 
 pub fn assess(listing: Listing, burials: [Burial], rules: Rules, date: Date) -> Assessment {
@@ -101,11 +108,9 @@ pub fn assess(listing: Listing, burials: [Burial], rules: Rules, date: Date) -> 
     (result.answer(kind) is :yes(_)) == can_take(kind, listing, burials, rules, date)
   }
 
-  // A burial at the depth that's offered disturbs nobody, and has its soil above it.
+  // A burial fits at each depth that's offered, and no usable depth is held back.
   claim every kind: Kind {
-    if result.answer(kind) is :yes(base) {
-      is_clear_to(base, listing, burials, rules) and base >= depth_needed(kind, rules)
-    }
+    if result.answer(kind) is :yes(places) { are_places_for(places, kind, listing, burials, rules) }
   }
 
   // A refusal gives every reason that applies, and no other.
@@ -114,18 +119,14 @@ pub fn assess(listing: Listing, burials: [Burial], rules: Rules, date: Date) -> 
       obstacles.has(:tenure) == not listing.tenure.covers(date)
         and obstacles.has(:rest)
           == not (has_rested(burials, rules, date) or (kind is :ashes and rules.ashes_during_rest))
-        and obstacles.has(:depth)
-          == not is_clear_to(depth_needed(kind, rules), listing, burials, rules)
+        and obstacles.has(:depth) == not has_depth_for(kind, listing, burials, rules)
     }
   }
 
-  // The facts that are quoted beside the answers are right, and no usable depth is held back.
+  // The facts that are quoted beside the answers are right.
   claim result.listing == listing and result.tenure == listing.tenure.status(date)
   claim result.rest.is_true_of(burials, rules, date)
   claim result.room.is_true_of(listing, burials, rules)
-  claim every kind: Kind {
-    if result.answer(kind) is :yes(base) { base == result.room.depth }
-  }
 
   tenure = listing.tenure.status(date)
   rest = rest_on(date, burials, rules)
@@ -135,7 +136,7 @@ pub fn assess(listing: Listing, burials: [Burial], rules: Rules, date: Date) -> 
     tenure,
     rest,
     room,
-    coffin: answer_for(:coffin, tenure, rest, room, rules),
-    ashes: answer_for(:ashes, tenure, rest, room, rules),
+    coffin: answer_for(:coffin, tenure, rest, fit(:coffin, room, rules), rules),
+    ashes: answer_for(:ashes, tenure, rest, fit(:ashes, room, rules), rules),
   }
 }

@@ -12,16 +12,18 @@ fn answers(
   (assessment.coffin, assessment.ashes)
 }
 
+fn between(least: Int, most: Int) -> Answer { :yes([Place { least, most }]) }
+
 test "an empty grave takes whatever fits, to the centimetre" {
-  expect answers(150, []) == (:yes(150), :yes(150))
-  expect answers(149, []) == (:no([:depth]), :yes(149))
-  expect answers(75, []) == (:no([:depth]), :yes(75))
+  expect answers(150, []) == (between(150, 150), between(75, 150))
+  expect answers(149, []) == (:no([:depth]), between(75, 149))
+  expect answers(75, []) == (:no([:depth]), between(75, 75))
   expect answers(74, []) == (:no([:depth]), :no([:depth]))
 }
 
 test "a new burial goes above the shallowest remains" {
-  expect answers(300, [coffin("1990-01-01", 210)]) == (:yes(150), :yes(150))
-  expect answers(300, [coffin("1990-01-01", 209)]) == (:no([:depth]), :yes(149))
+  expect answers(300, [coffin("1990-01-01", 210)]) == (between(150, 150), between(75, 150))
+  expect answers(300, [coffin("1990-01-01", 209)]) == (:no([:depth]), between(75, 149))
   expect answers(300, [ashes("1995-01-01", 75), coffin("1990-01-01", 300)])
     == (:no([:depth]), :no([:depth]))
 }
@@ -30,20 +32,21 @@ test "each coffin restarts the rest, in whatever order they're listed" {
   first = coffin("1985-01-01", 300)
   second = coffin("2007-03-02", 240)
   burials = each([first, second], [second, first])
-  expect answers(300, burials, "2027-03-01") == (:no([:rest]), :yes(180))
-  expect answers(300, burials, "2027-03-02") == (:yes(180), :yes(180))
+  expect answers(300, burials, "2027-03-01") == (:no([:rest]), between(75, 180))
+  expect answers(300, burials, "2027-03-02") == (between(150, 180), between(75, 180))
 }
 
 test "ashes never start or restart a rest" {
-  expect answers(300, [ashes("2027-02-28", 300)]) == (:yes(270), :yes(270))
+  expect answers(300, [ashes("2027-02-28", 300)]) == (between(150, 270), between(75, 270))
   expect answers(300, [coffin("1990-01-01", 300), ashes("2027-02-28", 240)])
-    == (:yes(210), :yes(210))
+    == (between(150, 210), between(75, 210))
 }
 
 test "the local rules may make ashes wait for the rest too" {
   rules = Rules { ..usual_rules, ashes_during_rest: false }
   expect answers(300, [coffin("2020-01-01", 300)], rules: rules) == (:no([:rest]), :no([:rest]))
-  expect answers(300, [coffin("1990-01-01", 300)], rules: rules) == (:yes(240), :yes(240))
+  expect answers(300, [coffin("1990-01-01", 300)], rules: rules)
+    == (between(150, 240), between(75, 240))
 }
 
 test "a refusal gives all of its reasons" {
@@ -57,5 +60,5 @@ test "the largest numbers don't overflow" {
   rules = Rules { ..usual_rules, coffin: Space { height: most, cover: most }, rest_years: most }
   expect answers(most, [coffin("1990-01-01", 1)], rules: rules)
     == (:no([:rest, :depth]), :no([:depth]))
-  expect answers(most, [], rules: rules) == (:no([:depth]), :yes(most))
+  expect answers(most, [], rules: rules) == (:no([:depth]), between(75, most))
 }

@@ -2,7 +2,6 @@
 // of the terms in which the rules themselves are claimed.
 import time { Date }
 import ./cemetery { Burial, Grave, Kind, Record, Rules }
-import ./depths { least_depth }
 import ./periods { Years, has_lain }
 import ./records { are_records_of, holds_both_files }
 import ./register {
@@ -64,10 +63,13 @@ pub proof fn no_offer_relies_on_an_impossible_date(grave: Grave, rules: Rules, d
 pub proof fn no_remains_are_dug_into(grave: Grave, rules: Rules, date: Date) {
   claim if judge(grave, rules, date) is :assessed(assessment) {
     every answer in [assessment.coffin, assessment.ashes] {
-      if answer is :yes(base) {
-        every burial in grave.burials {
-          base + (if burial.kind is :coffin { rules.coffin.height } else { rules.ashes.height })
-            <= burial.depth
+      if answer is :yes(places) {
+        every place in places {
+          every burial in grave.burials {
+            place.most
+                + (if burial.kind is :coffin { rules.coffin.height } else { rules.ashes.height })
+              <= burial.depth
+          }
         }
       }
     }
@@ -77,11 +79,8 @@ pub proof fn no_remains_are_dug_into(grave: Grave, rules: Rules, date: Date) {
 // A gravedigger may pick any depth in the range that the report gives.
 pub proof fn every_offered_depth_is_safe(grave: Grave, rules: Rules, date: Date, depth: Int) {
   claim if judge(grave, rules, date) is :assessed(assessment) {
-    every (kind, answer, space) in [
-      (Kind.coffin, assessment.coffin, rules.coffin),
-      (Kind.ashes, assessment.ashes, rules.ashes),
-    ] {
-      if answer is :yes(base) and least_depth(kind, rules) <= depth <= base {
+    every (answer, space) in [(assessment.coffin, rules.coffin), (assessment.ashes, rules.ashes)] {
+      if answer is :yes(places) and (any place in places { place.least <= depth <= place.most }) {
         depth - space.height >= space.cover
           and (every listing in grave.listings { depth <= listing.dug_depth })
           and every burial in grave.burials { depth <= burial.top(rules) }

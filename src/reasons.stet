@@ -1,6 +1,6 @@
 // Words the reasons for a verdict, as lines for a clerk to read.
 import ./cemetery { BadCell, Burial, Listing, Rules }
-import ./depths { least_depth }
+import ./depths { Place, least_depth }
 import ./eligibility { Answer, Assessment, Obstacle, Rest }
 import ./review { Problem, Verdict }
 
@@ -87,10 +87,13 @@ fn obstacle_text(obstacle: Obstacle, least: i128) -> Text {
   }
 }
 
+fn place_text(place: Place) -> Text {
+  if place.least == place.most { "{place.most} cm" } else { "{place.least} to {place.most} cm" }
+}
+
 fn answer_text(answer: Answer, least: i128) -> Text {
   match answer {
-    :yes(base) if base == least => "yes, at a depth of {base} cm"
-    :yes(base) => "yes, at a depth of {least} to {base} cm"
+    :yes(places) => "yes, at a depth of " + places.map(place_text).join(", or at ")
     :no(obstacles) => "no: " + obstacles.map(obstacle => obstacle_text(obstacle, least)).join("; ")
   }
 }
