@@ -11,6 +11,9 @@ pub data Place { least: Int, most: Int }
 // Places are listed from the shallowest down.
 pub type Fit = at(List<Place>) | too_shallow
 
+// The offered depths at which new ashes would take the room that a grave still has for a coffin.
+pub type SpaceLoss = shallower_than(depth: Int) | at_any_depth
+
 // Whether digging down to `depth` stays inside the grave and reaches nobody's remains.
 pub spec fn is_clear_to(depth: Int, listing: Listing, burials: [Burial], rules: Rules) -> Bool {
   depth <= listing.dug_depth and every burial in burials { depth <= burial.top(rules) }
@@ -56,6 +59,42 @@ pub spec fn are_places_for(
   }
 }
 
+// Whether there would be depth for a coffin once ashes lay at `depth`. Dates play no part in that.
+pub spec fn keeps_coffin_space(
+  depth: Int,
+  listing: Listing,
+  burials: [Burial],
+  rules: Rules,
+) -> Bool {
+  every urn: Burial {
+    if urn.kind is :ashes and urn.depth == depth {
+      has_depth_for(:coffin, listing, burials + [urn], rules)
+    }
+  }
+}
+
+// Whether a loss, or the lack of one, tells just which offered depths keep the room for a coffin.
+pub spec fn is_loss_at(
+  loss: SpaceLoss?,
+  places: [Place],
+  listing: Listing,
+  burials: [Burial],
+  rules: Rules,
+) -> Bool {
+  (every depth: Int {
+    if is_offered(depth, places) {
+      keeps_coffin_space(depth, listing, burials, rules) == match loss {
+        none => true
+        some(:shallower_than(least)) => depth >= least
+        some(:at_any_depth) => false
+      }
+    }
+  })
+    and if loss is some(:shallower_than(least)) {
+      is_offered(least, places) and any place in places { place.least < least }
+    }
+}
+
 // Whether a Room is all of the clear ground, and names what lies under it.
 pub spec fn Room.is_true_of(self, listing: Listing, burials: [Burial], rules: Rules) -> Bool {
   is_clear_to(@depth, listing, burials, rules) and match @above {
@@ -92,4 +131,13 @@ pub fn fit(kind: Kind, room: Room, rules: Rules) -> Fit {
   } else {
     :at([Place { least: Int(least), most: room.depth }])
   }
+}
+
+// `places` are those offered for ashes, in a grave that has depth for a coffin.
+pub fn space_loss(places: [Place], rules: Rules) -> SpaceLoss? {
+  under_a_coffin = least_depth(:coffin, rules) + rules.ashes.height
+  if places.all(place => place.least >= under_a_coffin) { return none }
+
+  deep_enough = places.first_where(place => place.most >= under_a_coffin) else return :at_any_depth
+  :shallower_than(max(deep_enough.least, Int(under_a_coffin)))
 }

@@ -1,7 +1,9 @@
 // Decides whether a grave can take a coffin or ashes, taking its records at their word.
 import time { Date }
 import ./cemetery { Burial, Kind, Listing, Rules }
-import ./depths { Fit, Place, Room, are_places_for, fit, has_depth_for, room_in }
+import ./depths {
+  Fit, Place, Room, SpaceLoss, are_places_for, fit, has_depth_for, is_loss_at, room_in, space_loss,
+}
 import ./periods { TenureStatus, has_lain, rest_over_from }
 
 // `buried` is the date of the latest coffin.
@@ -21,6 +23,7 @@ pub data Assessment {
   room: Room,
   coffin: Answer,
   ashes: Answer,
+  space_loss: SpaceLoss?,
 }
 
 pub spec fn Assessment.answer(self, kind: Kind) -> Answer {
@@ -123,6 +126,13 @@ pub fn assess(listing: Listing, burials: [Burial], rules: Rules, date: Date) -> 
     }
   }
 
+  // Approved ashes come with a warning exactly where they'd take the last room for a coffin.
+  claim if result.ashes is :yes(places) and has_depth_for(:coffin, listing, burials, rules) {
+    is_loss_at(result.space_loss, places, listing, burials, rules)
+  } else {
+    result.space_loss is none
+  }
+
   // The facts that are quoted beside the answers are right.
   claim result.listing == listing and result.tenure == listing.tenure.status(date)
   claim result.rest.is_true_of(burials, rules, date)
@@ -131,12 +141,14 @@ pub fn assess(listing: Listing, burials: [Burial], rules: Rules, date: Date) -> 
   tenure = listing.tenure.status(date)
   rest = rest_on(date, burials, rules)
   room = room_in(listing, burials, rules)
-  Assessment {
-    listing,
-    tenure,
-    rest,
-    room,
-    coffin: answer_for(:coffin, tenure, rest, fit(:coffin, room, rules), rules),
-    ashes: answer_for(:ashes, tenure, rest, fit(:ashes, room, rules), rules),
+  coffin_fit = fit(:coffin, room, rules)
+  ashes = answer_for(:ashes, tenure, rest, fit(:ashes, room, rules), rules)
+  loss = if ashes is :yes(places) and coffin_fit is :at(_) {
+    space_loss(places, rules)
+  } else {
+    none
   }
+
+  coffin = answer_for(:coffin, tenure, rest, coffin_fit, rules)
+  Assessment { listing, tenure, rest, room, coffin, ashes, space_loss: loss }
 }

@@ -55,10 +55,31 @@ test "a refusal gives all of its reasons" {
     == (:no([:tenure, :rest, :depth]), :no([:tenure]))
 }
 
+fn loss_in(dug_depth: Depth, burials: [Burial], rules: Rules = usual_rules) -> SpaceLoss? {
+  assess(dug_to(dug_depth), burials, rules, day("2027-03-01")).space_loss
+}
+
+test "ashes keep the coffin space only if a coffin fits above them, to the centimetre" {
+  expect loss_in(149, []) is none
+  expect loss_in(each(150, 179), []) == :at_any_depth
+  expect loss_in(each(180, 181), []) == :shallower_than(180)
+  expect loss_in(300, [], Rules { ..usual_rules, ashes: Space { height: 30, cover: 149 } })
+    == :shallower_than(180)
+  expect loss_in(300, [], Rules { ..usual_rules, ashes: Space { height: 30, cover: 150 } }) is none
+}
+
+test "the coffin space counts during a rest, but only if ashes are approved" {
+  resting = [coffin("2020-01-01", 300)]
+  expect loss_in(300, resting) == :shallower_than(180)
+  expect loss_in(300, resting, Rules { ..usual_rules, ashes_during_rest: false }) is none
+}
+
 test "the largest numbers don't overflow" {
   most = Int.max_value()
   rules = Rules { ..usual_rules, coffin: Space { height: most, cover: most }, rest_years: most }
   expect answers(most, [coffin("1990-01-01", 1)], rules: rules)
     == (:no([:rest, :depth]), :no([:depth]))
   expect answers(most, [], rules: rules) == (:no([:depth]), between(75, most))
+  expect loss_in(most, [], Rules { ..usual_rules, coffin: Space { height: most, cover: 0 } })
+    == :at_any_depth
 }

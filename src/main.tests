@@ -36,6 +36,7 @@ test "the report has the rules, an entry for each grave, and totals" with scenar
         Rest    not over until 2035-04-20, for the coffin of 2015-04-20
         Depth   180 cm free of 240 cm dug, above the coffin of 2015-04-20 at 240 cm (burials line 2)
         Count   not checked, as the graves file has no burial_count column
+        Space   ashes shallower than 180 cm would leave no room for a coffin
 
       A2: NEEDS REVIEW
         - dug_depth_cm is missing (graves line 3)
@@ -100,6 +101,7 @@ fn empty_entry(name: Str) -> Text {
       Rest    none, as no coffin is on record
       Depth   240 cm free of 240 cm dug, as no burial is on record
       Count   not checked, as the graves file has no burial_count column
+      Space   ashes shallower than 180 cm would leave no room for a coffin
     """
 }
 
@@ -183,6 +185,7 @@ test "listed graves that are alike are decided, unless an unlisted one is too" w
         Rest    over since 2010-01-01, for the coffin of 1990-01-01
         Depth   180 cm free of 240 cm dug, above the coffin of 1990-01-01 at 240 cm (burials line 2)
         Count   not checked, as the graves file has no burial_count column
+        Space   ashes shallower than 180 cm would leave no room for a coffin
 
       {empty_entry("11-1")}
 
@@ -251,6 +254,7 @@ test "a burial from before the cemetery opened doesn't count as long rested" wit
         Rest    over since 1941-05-02, for the coffin of 1921-05-02
         Depth   180 cm free of 240 cm dug, above the coffin of 1921-05-02 at 240 cm (burials line 3)
         Count   not checked, as the graves file has no burial_count column
+        Space   ashes shallower than 180 cm would leave no room for a coffin
 
       A3: NEEDS REVIEW
         - dated before the cemetery opened on 1921-05-02: the ashes of 1921-05-01 at 75 cm (burials line 4)
@@ -298,8 +302,64 @@ test "without an opening date, no date is too early" with scenarios {
         Rest    over since 1919-12-30, for the coffin of 1899-12-30
         Depth   180 cm free of 240 cm dug, above the coffin of 1899-12-30 at 240 cm (burials line 2)
         Count   not checked, as the graves file has no burial_count column
+        Space   ashes shallower than 180 cm would leave no room for a coffin
 
       1 grave (coffin or ashes: 1, coffin only: 0, ashes only: 0, neither: 0, needs review: 0)
+
+      """
+    expect run_command(usual_arguments) == CommandResult { stdout: expected }
+  })
+}
+
+test "approved ashes say where they'd take the last coffin space" with scenarios {
+  graves = """
+    E1,240,1950-01-01,perpetual
+    E2,179,1950-01-01,perpetual
+    E3,149,1950-01-01,perpetual
+    E4,240,1950-01-01,2020-05-31
+    """
+  burials = """
+    E1,coffin,2015-04-20,240
+    """
+  with_records(graves, burials, () => {
+    expected = """
+      {usual_heading}
+
+      E1: ASHES ONLY
+        Coffin  no: the rest isn't over
+        Ashes   yes, at a depth of 75 to 180 cm
+        Tenure  current, and perpetual
+        Rest    not over until 2035-04-20, for the coffin of 2015-04-20
+        Depth   180 cm free of 240 cm dug, above the coffin of 2015-04-20 at 240 cm (burials line 2)
+        Count   not checked, as the graves file has no burial_count column
+        Space   ashes shallower than 180 cm would leave no room for a coffin
+
+      E2: COFFIN OR ASHES
+        Coffin  yes, at a depth of 150 to 179 cm
+        Ashes   yes, at a depth of 75 to 179 cm
+        Tenure  current, and perpetual
+        Rest    none, as no coffin is on record
+        Depth   179 cm free of 179 cm dug, as no burial is on record
+        Count   not checked, as the graves file has no burial_count column
+        Space   these ashes would leave no room for a coffin
+
+      E3: ASHES ONLY
+        Coffin  no: too little depth, as 150 cm is needed
+        Ashes   yes, at a depth of 75 to 149 cm
+        Tenure  current, and perpetual
+        Rest    none, as no coffin is on record
+        Depth   149 cm free of 149 cm dug, as no burial is on record
+        Count   not checked, as the graves file has no burial_count column
+
+      E4: NEITHER
+        Coffin  no: the tenure isn't current
+        Ashes   no: the tenure isn't current
+        Tenure  ended on 2020-05-31
+        Rest    none, as no coffin is on record
+        Depth   240 cm free of 240 cm dug, as no burial is on record
+        Count   not checked, as the graves file has no burial_count column
+
+      4 graves (coffin or ashes: 1, coffin only: 0, ashes only: 2, neither: 1, needs review: 0)
 
       """
     expect run_command(usual_arguments) == CommandResult { stdout: expected }
@@ -401,6 +461,7 @@ test "the made-up cemeteries bring up everything that a report can say" with sce
       but the burials file has|deeper than the dug|too shallow|after the proposed date
       after the tenure ended|overlaps|is beneath|The cemetery opened|before the cemetery opened
       grave "Plot |grave "plot-0|grave "P.lot|grave "Plot\u{200b}|grave "Plot1/0
+      Space   ashes shallower|Space   these ashes
       """
     expect phrases.replace("\n", "|").split('|').filter(phrase => reports.count(phrase) < 3) == []
   })

@@ -165,6 +165,27 @@ fn answer(is_held: Bool, has_rested: Bool, least: Int, free: Int) -> Text {
   "yes, at a depth of {least}{if free > least { " to {free}" } else { "" }} cm"
 }
 
+fn has_coffin_space(dug: Int, pasts: [Past], rules: LocalRules) -> Bool {
+  least = rules.coffin_height + rules.coffin_cover
+  least <= dug and pasts.all(past => least <= past.top)
+}
+
+// Buries an urn at each offered depth in turn, and looks at whether a coffin would still fit.
+fn space_lines(offered: [Int], dug: Int, pasts: [Past], rules: LocalRules) -> List<Text> {
+  if not has_coffin_space(dug, pasts, rules) { return [] }
+
+  keeping = offered.filter(base => {
+    urn = Past { is_coffin: false, date: "", top: base - rules.ashes_height, base, words: "" }
+    has_coffin_space(dug, pasts + [urn], rules)
+  })
+
+  if keeping == offered { return [] }
+  match keeping.min() {
+    some(depth) => ["Space   ashes shallower than {depth} cm would leave no room for a coffin"]
+    none => ["Space   these ashes would leave no room for a coffin"]
+  }
+}
+
 const labels: List<Text> = [
   "coffin or ashes", "coffin only", "ashes only", "neither", "needs review",
 ]
@@ -203,6 +224,11 @@ fn assessment(listing: FileRow, pasts: [Past], rules: LocalRules, date: Str) -> 
   may_add_ashes = has_rested or rules.ashes_during_rest
   ashes = answer(is_held, may_add_ashes, rules.ashes_height + rules.ashes_cover, free)
   label = labels[2 * Int(coffin.starts_with("no")) + Int(ashes.starts_with("no"))]
+  var offered = List<Int>()
+  if ashes.starts_with("yes") {
+    for base in rules.ashes_height + rules.ashes_cover..=free { offered.push(base) }
+  }
+
   (
     label,
     [
@@ -212,7 +238,7 @@ fn assessment(listing: FileRow, pasts: [Past], rules: LocalRules, date: Str) -> 
       "Rest    {rest_words}",
       "Depth   {free} cm free of {dug} cm dug, {below}",
       "Count   {count}",
-    ],
+    ] + space_lines(offered, dug, pasts, rules),
   )
 }
 

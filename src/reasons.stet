@@ -1,6 +1,6 @@
 // Words the reasons for a verdict, as lines for a clerk to read.
 import ./cemetery { BadCell, Burial, Listing, Rules }
-import ./depths { Place, least_depth }
+import ./depths { Place, SpaceLoss, least_depth }
 import ./eligibility { Answer, Assessment, Obstacle, Rest }
 import ./review { Problem, Verdict }
 
@@ -98,16 +98,29 @@ fn answer_text(answer: Answer, least: i128) -> Text {
   }
 }
 
+fn space_text(loss: SpaceLoss) -> Text {
+  match loss {
+    :shallower_than(depth) => "ashes shallower than {depth} cm would leave no room for a coffin"
+    :at_any_depth => "these ashes would leave no room for a coffin"
+  }
+}
+
+fn assessment_lines(assessment: Assessment, rules: Rules) -> List<Text> {
+  var details: List<Text> = [
+    "Coffin  {answer_text(assessment.coffin, least_depth(:coffin, rules))}",
+    "Ashes   {answer_text(assessment.ashes, least_depth(:ashes, rules))}",
+    "Tenure  {tenure_text(assessment)}",
+    "Rest    {rest_text(assessment.rest)}",
+    "Depth   {depth_text(assessment)}",
+    "Count   {count_text(assessment.listing)}",
+  ]
+  if assessment.space_loss is some(loss) { details.push("Space   {space_text(loss)}") }
+  details
+}
+
 pub fn lines(verdict: Verdict, rules: Rules) -> List<Text> {
   match verdict {
     :review(problems) => problems.map(problem => "- {problem_text(problem)}")
-    :assessed(assessment) => [
-      "Coffin  {answer_text(assessment.coffin, least_depth(:coffin, rules))}",
-      "Ashes   {answer_text(assessment.ashes, least_depth(:ashes, rules))}",
-      "Tenure  {tenure_text(assessment)}",
-      "Rest    {rest_text(assessment.rest)}",
-      "Depth   {depth_text(assessment)}",
-      "Count   {count_text(assessment.listing)}",
-    ]
+    :assessed(assessment) => assessment_lines(assessment, rules)
   }
 }

@@ -15,6 +15,7 @@ test "an approval says how deep the burial may go" {
     "Rest    over since 2010-05-06, for the coffin of 1990-05-06",
     "Depth   150 cm free of 240 cm dug, above the coffin of 1990-05-06 at 210 cm (burials line 2)",
     "Count   not checked, as the graves file has no burial_count column",
+    "Space   these ashes would leave no room for a coffin",
   ]
 }
 
