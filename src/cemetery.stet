@@ -5,6 +5,7 @@ import ./periods { Tenure, Years }
 
 pub type Depth = Int where it >= 1
 pub type Cover = Int where it >= 0
+pub type UrnLimit = Int where it >= 1
 
 pub type Kind = coffin | ashes
 
@@ -17,6 +18,7 @@ pub data Rules {
   ashes: Space,
   rest_years: Years,
   ashes_during_rest: Bool,
+  urns_per_level: UrnLimit = 1,
   opened_on: Date? = none,
 }
 

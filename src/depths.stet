@@ -5,11 +5,17 @@ import ./cemetery { Burial, Kind, Listing, Rules }
 // shallowest burial or the bottom of the grave.
 pub data Room { depth: Int, above: Burial? }
 
+// Whether a new burial goes over all that's there, or on a level that has this many urns.
+pub type Way = on_top | beside(urns: Size)
+
 // A new burial's base may lie at any depth from `least` to `most`.
-pub data Place { least: Int, most: Int }
+pub data Place { least: Int, most: Int, way: Way }
+
+// What more there is to say when a burial has too little depth.
+pub type Shortage = plain | full_level
 
 // Places are listed from the shallowest down.
-pub type Fit = at(List<Place>) | too_shallow
+pub type Fit = at(List<Place>) | too_shallow(Shortage)
 
 // The offered depths at which new ashes would take the room that a grave still has for a coffin.
 pub type SpaceLoss = shallower_than(depth: Int) | at_any_depth
@@ -26,6 +32,38 @@ pub spec fn depth_needed(kind: Kind, rules: Rules) -> Int {
   }
 }
 
+// The same as `is_clear_to`, if there were no urns.
+spec fn is_over_coffins(depth: Int, listing: Listing, burials: [Burial], rules: Rules) -> Bool {
+  depth <= listing.dug_depth
+    and every burial in burials { burial.kind is :ashes or depth <= burial.top(rules) }
+}
+
+// Whether the shallowest burial is an urn at `depth`.
+spec fn is_top_level(depth: Int, listing: Listing, burials: [Burial], rules: Rules) -> Bool {
+  (any urn in burials { urn.kind is :ashes and urn.depth == depth })
+    and (every urn in burials { urn.kind is :coffin or depth <= urn.depth })
+    and is_over_coffins(depth, listing, burials, rules)
+}
+
+spec fn urns_overlapping(depth: Int, burials: [Burial], rules: Rules) -> Int {
+  burials.count(
+    urn => urn.kind is :ashes and urn.top(rules) < depth and depth - rules.ashes.height < urn.depth
+  )
+}
+
+spec fn fits_beside(depth: Int, listing: Listing, burials: [Burial], rules: Rules) -> Bool {
+  is_top_level(depth, listing, burials, rules)
+    and urns_overlapping(depth, burials, rules) < rules.urns_per_level
+    and depth >= depth_needed(:ashes, rules)
+}
+
+spec fn has_full_top_level(listing: Listing, burials: [Burial], rules: Rules) -> Bool {
+  any urn in burials {
+    is_top_level(urn.depth, listing, burials, rules)
+      and urns_overlapping(urn.depth, burials, rules) >= rules.urns_per_level
+  }
+}
+
 // Whether a new burial may have its base at `depth`.
 pub spec fn fits_at(
   depth: Int,
@@ -34,16 +72,48 @@ pub spec fn fits_at(
   burials: [Burial],
   rules: Rules,
 ) -> Bool {
-  depth >= depth_needed(kind, rules) and is_clear_to(depth, listing, burials, rules)
+  (depth >= depth_needed(kind, rules) and is_clear_to(depth, listing, burials, rules))
+    or (kind is :ashes and fits_beside(depth, listing, burials, rules))
 }
 
 // Whether it fits at some depth.
 pub spec fn has_depth_for(kind: Kind, listing: Listing, burials: [Burial], rules: Rules) -> Bool {
   is_clear_to(depth_needed(kind, rules), listing, burials, rules)
+    or (kind is :ashes and any urn in burials { fits_beside(urn.depth, listing, burials, rules) })
+}
+
+pub spec fn shortage_for(
+  kind: Kind,
+  listing: Listing,
+  burials: [Burial],
+  rules: Rules,
+) -> Shortage {
+  if kind is :ashes and rules.urns_per_level > 1 and has_full_top_level(listing, burials, rules) {
+    :full_level
+  } else {
+    :plain
+  }
 }
 
 pub spec fn is_offered(depth: Int, places: [Place]) -> Bool {
   any place in places { place.least <= depth <= place.most }
+}
+
+// Whether the burial fits all through a place, in the way that it says.
+spec fn Place.is_true_of(
+  self,
+  kind: Kind,
+  listing: Listing,
+  burials: [Burial],
+  rules: Rules,
+) -> Bool {
+  @least <= @most and match @way {
+    :on_top => @least == depth_needed(kind, rules) and is_clear_to(@most, listing, burials, rules)
+    :beside(urns) => kind is :ashes
+      and @least == @most
+      and fits_beside(@most, listing, burials, rules)
+      and urns == urns_overlapping(@most, burials, rules)
+  }
 }
 
 // Whether the places have every depth at which the burial fits, and no other.
@@ -54,9 +124,11 @@ pub spec fn are_places_for(
   burials: [Burial],
   rules: Rules,
 ) -> Bool {
-  places.size > 0 and (every place in places { place.least <= place.most }) and every depth: Int {
-    is_offered(depth, places) == fits_at(depth, kind, listing, burials, rules)
-  }
+  places.size > 0
+    and (every place in places { place.is_true_of(kind, listing, burials, rules) })
+    and every depth: Int {
+      is_offered(depth, places) == fits_at(depth, kind, listing, burials, rules)
+    }
 }
 
 // Whether there would be depth for a coffin once ashes lay at `depth`. Dates play no part in that.
@@ -124,13 +196,62 @@ pub fn room_in(listing: Listing, burials: [Burial], rules: Rules) -> Room {
   }
 }
 
-pub fn fit(kind: Kind, room: Room, rules: Rules) -> Fit {
-  least = least_depth(kind, rules)
-  if least > room.depth {
-    :too_shallow
-  } else {
-    :at([Place { least: Int(least), most: room.depth }])
+// The top of the shallowest coffin, or else the bottom of the grave.
+fn floor_of(listing: Listing, burials: [Burial], rules: Rules) -> Int {
+  claim every depth: Int {
+    is_over_coffins(depth, listing, burials, rules) == (depth <= result)
   }
+
+  var floor: Int = listing.dug_depth
+  for burial in burials {
+    if burial.kind is :coffin { floor = min(floor, burial.top(rules)) }
+  }
+
+  floor
+}
+
+data Level { depth: Int, urns: Size }
+
+fn top_level(listing: Listing, burials: [Burial], rules: Rules) -> Level? {
+  claim every depth: Int {
+    is_top_level(depth, listing, burials, rules) == (result is some(level) and level.depth == depth)
+  }
+
+  claim if result is some(level) {
+    level.urns == urns_overlapping(level.depth, burials, rules) and level.urns > 0
+  }
+
+  depth = try burials.filter(burial => burial.kind is :ashes).map(urn => urn.depth).min()
+  if depth > floor_of(listing, burials, rules) { return none }
+  Level { depth, urns: burials.count(urn => urn.kind is :ashes and urn.top(rules) < depth) }
+}
+
+fn place_on_top(kind: Kind, room: Room, rules: Rules) -> Place? {
+  least = least_depth(kind, rules)
+  if least > room.depth { return none }
+  Place { least: Int(least), most: room.depth, way: :on_top }
+}
+
+pub fn fit_coffin(room: Room, rules: Rules) -> Fit {
+  if place_on_top(:coffin, room, rules) is some(place) {
+    :at([place])
+  } else {
+    :too_shallow(:plain)
+  }
+}
+
+pub fn fit_ashes(room: Room, listing: Listing, burials: [Burial], rules: Rules) -> Fit {
+  var places = List<Place>(), shortage = Shortage.plain
+  if place_on_top(:ashes, room, rules) is some(place) { places.push(place) }
+  if rules.urns_per_level > 1 and top_level(listing, burials, rules) is some(level) {
+    if level.urns >= rules.urns_per_level {
+      shortage = :full_level
+    } else if level.depth >= least_depth(:ashes, rules) {
+      places.push(Place { least: level.depth, most: level.depth, way: :beside(level.urns) })
+    }
+  }
+
+  if places.is_empty() { :too_shallow(shortage) } else { :at(places) }
 }
 
 // `places` are those offered for ashes, in a grave that has depth for a coffin.

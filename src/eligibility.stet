@@ -2,7 +2,8 @@
 import time { Date }
 import ./cemetery { Burial, Kind, Listing, Rules }
 import ./depths {
-  Fit, Place, Room, SpaceLoss, are_places_for, fit, has_depth_for, is_loss_at, room_in, space_loss,
+  Fit, Place, Room, Shortage, SpaceLoss, are_places_for, fit_ashes, fit_coffin, has_depth_for,
+  is_loss_at, room_in, shortage_for, space_loss,
 }
 import ./periods { TenureStatus, has_lain, rest_over_from }
 
@@ -12,7 +13,7 @@ pub type Rest =
   | over(buried: Date, since: Date)
   | running(buried: Date, over_from: Date?)
 
-pub type Obstacle = tenure | rest | depth
+pub type Obstacle = tenure | rest | depth(Shortage)
 
 pub type Answer = yes(List<Place>) | no(List<Obstacle>)
 
@@ -100,7 +101,7 @@ fn answer_for(
   if waits_for_rest and rest is :running(_, _) { obstacles.push(:rest) }
   match take found {
     :at(places) => if obstacles.is_empty() { return :yes(places) }
-    :too_shallow => obstacles.push(:depth)
+    :too_shallow(shortage) => obstacles.push(:depth(shortage))
   }
 
   :no(obstacles)
@@ -122,7 +123,11 @@ pub fn assess(listing: Listing, burials: [Burial], rules: Rules, date: Date) -> 
       obstacles.has(:tenure) == not listing.tenure.covers(date)
         and obstacles.has(:rest)
           == not (has_rested(burials, rules, date) or (kind is :ashes and rules.ashes_during_rest))
-        and obstacles.has(:depth) == not has_depth_for(kind, listing, burials, rules)
+        and every shortage: Shortage {
+          obstacles.has(:depth(shortage))
+            == (not has_depth_for(kind, listing, burials, rules)
+              and shortage == shortage_for(kind, listing, burials, rules))
+        }
     }
   }
 
@@ -141,8 +146,8 @@ pub fn assess(listing: Listing, burials: [Burial], rules: Rules, date: Date) -> 
   tenure = listing.tenure.status(date)
   rest = rest_on(date, burials, rules)
   room = room_in(listing, burials, rules)
-  coffin_fit = fit(:coffin, room, rules)
-  ashes = answer_for(:ashes, tenure, rest, fit(:ashes, room, rules), rules)
+  coffin_fit = fit_coffin(room, rules)
+  ashes = answer_for(:ashes, tenure, rest, fit_ashes(room, listing, burials, rules), rules)
   loss = if ashes is :yes(places) and coffin_fit is :at(_) {
     space_loss(places, rules)
   } else {

@@ -1,4 +1,4 @@
-import ./cemetery { Depth, Space }
+import ./cemetery { Depth, Space, UrnLimit }
 import ./samples { ashes, coffin, day, dug_to, usual_rules }
 
 // Returns the answers for a coffin and for ashes.
@@ -12,20 +12,20 @@ fn answers(
   (assessment.coffin, assessment.ashes)
 }
 
-fn between(least: Int, most: Int) -> Answer { :yes([Place { least, most }]) }
+fn between(least: Int, most: Int) -> Answer { :yes([Place { least, most, way: :on_top }]) }
 
 test "an empty grave takes whatever fits, to the centimetre" {
   expect answers(150, []) == (between(150, 150), between(75, 150))
-  expect answers(149, []) == (:no([:depth]), between(75, 149))
-  expect answers(75, []) == (:no([:depth]), between(75, 75))
-  expect answers(74, []) == (:no([:depth]), :no([:depth]))
+  expect answers(149, []) == (:no([:depth(:plain)]), between(75, 149))
+  expect answers(75, []) == (:no([:depth(:plain)]), between(75, 75))
+  expect answers(74, []) == (:no([:depth(:plain)]), :no([:depth(:plain)]))
 }
 
 test "a new burial goes above the shallowest remains" {
   expect answers(300, [coffin("1990-01-01", 210)]) == (between(150, 150), between(75, 150))
-  expect answers(300, [coffin("1990-01-01", 209)]) == (:no([:depth]), between(75, 149))
+  expect answers(300, [coffin("1990-01-01", 209)]) == (:no([:depth(:plain)]), between(75, 149))
   expect answers(300, [ashes("1995-01-01", 75), coffin("1990-01-01", 300)])
-    == (:no([:depth]), :no([:depth]))
+    == (:no([:depth(:plain)]), :no([:depth(:plain)]))
 }
 
 test "each coffin restarts the rest, in whatever order they're listed" {
@@ -52,7 +52,38 @@ test "the local rules may make ashes wait for the rest too" {
 test "a refusal gives all of its reasons" {
   expect answers(300, [], "2060-01-01") == (:no([:tenure]), :no([:tenure]))
   expect answers(180, [coffin("2050-01-01", 180)], "2060-01-01")
-    == (:no([:tenure, :rest, :depth]), :no([:tenure]))
+    == (:no([:tenure, :rest, :depth(:plain)]), :no([:tenure]))
+}
+
+fn ashes_beside(depths: [Depth], limit: UrnLimit) -> Answer {
+  urns = depths.map(depth => ashes("2000-01-01", depth))
+  answers(300, urns, rules: Rules { ..usual_rules, urns_per_level: limit }).1
+}
+
+fn beside(urns: Size, depth: Int) -> Place {
+  Place { least: depth, most: depth, way: :beside(urns) }
+}
+
+test "a level takes urns up to its limit, and counts those that overlap it" {
+  expect ashes_beside([75], 1) == :no([:depth(:plain)])
+  expect ashes_beside([105, 75], 2) == :yes([beside(1, 75)])
+  expect ashes_beside([104, 75], 2) == :no([:depth(:full_level)])
+  expect ashes_beside([75, 75, 75], 2) == :no([:depth(:full_level)])
+  expect ashes_beside([104, 75], Int.max_value()) == :yes([beside(2, 75)])
+}
+
+test "ashes need their soil beside an urn too, and may still go above a full level" {
+  expect ashes_beside([74], 2) == :no([:depth(:plain)])
+  expect ashes_beside([74, 74], 2) == :no([:depth(:full_level)])
+  expect ashes_beside([105, 105], 2) == between(75, 75)
+  expect ashes_beside([105], 2)
+    == :yes([Place { least: 75, most: 75, way: :on_top }, beside(1, 105)])
+}
+
+test "an urn under a coffin isn't on a level that can be shared" {
+  rules = Rules { ..usual_rules, urns_per_level: 2 }
+  expect answers(300, [ashes("1985-01-01", 150), coffin("1990-01-01", 120)], rules: rules).1
+    == :no([:depth(:plain)])
 }
 
 fn loss_in(dug_depth: Depth, burials: [Burial], rules: Rules = usual_rules) -> SpaceLoss? {
@@ -74,12 +105,18 @@ test "the coffin space counts during a rest, but only if ashes are approved" {
   expect loss_in(300, resting, Rules { ..usual_rules, ashes_during_rest: false }) is none
 }
 
+test "the depth that keeps the coffin space is one that's offered" {
+  rules = Rules { ..usual_rules, urns_per_level: 2 }
+  expect loss_in(300, [ashes("2000-01-01", 209)], rules) == :shallower_than(209)
+  expect loss_in(300, [ashes("2000-01-01", 210)], rules) == :shallower_than(180)
+}
+
 test "the largest numbers don't overflow" {
   most = Int.max_value()
   rules = Rules { ..usual_rules, coffin: Space { height: most, cover: most }, rest_years: most }
   expect answers(most, [coffin("1990-01-01", 1)], rules: rules)
-    == (:no([:rest, :depth]), :no([:depth]))
-  expect answers(most, [], rules: rules) == (:no([:depth]), between(75, most))
+    == (:no([:rest, :depth(:plain)]), :no([:depth(:plain)]))
+  expect answers(most, [], rules: rules) == (:no([:depth(:plain)]), between(75, most))
   expect loss_in(most, [], Rules { ..usual_rules, coffin: Space { height: most, cover: 0 } })
     == :at_any_depth
 }

@@ -9,6 +9,7 @@ pub data LocalRules {
   ashes_cover: Int,
   rest_years: Int,
   ashes_during_rest: Bool,
+  urns_per_level: Int? = none,
   opened_on: Text? = none,
 }
 
@@ -22,6 +23,7 @@ pub fn LocalRules.file_text(self) -> Text {
   """
     rule,value
     {if @opened_on is some(day) { "opened_on,{day}" } else { "" }}
+    {if @urns_per_level is some(limit) { "urns_per_level,{limit}" } else { "" }}
     ashes_during_rest,{if @ashes_during_rest { "yes" } else { "no" }}
     rest_years,{@rest_years}
     ashes_cover_cm,{@ashes_cover}
@@ -70,7 +72,7 @@ fn misspelling(edit rng: Rng, number: Int) -> Text {
 type Cells = Map<Text, Text>
 
 // Returns a grave's row and its burials' rows. The burials are stacked from the top down, each
-// older than the one above it, and then a slip may spoil that.
+// older than the one above it, and then a slip may spoil that. An urn may overlap the one before.
 fn grave_rows(edit rng: Rng, name: Str, rules: LocalRules, year: Int) -> (Cells, List<Cells>) {
   coffin_need = rules.coffin_height + rules.coffin_cover
   ashes_need = rules.ashes_height + rules.ashes_cover
@@ -78,9 +80,18 @@ fn grave_rows(edit rng: Rng, name: Str, rules: LocalRules, year: Int) -> (Cells,
   rest = min(rules.rest_years, 100)
   var buried = year - pick(edit rng, [0, 1, rest, rest, 110]) + slip(edit rng)
   var burials = List<Cells>()
+  var follows_urn = false
   for _ in 0..rng.below(6) {
     kind = pick(edit rng, ["coffin", "ashes"])
-    depth += if kind == "coffin" { rules.coffin_height } else { rules.ashes_height }
+    depth += if kind == "coffin" {
+      rules.coffin_height
+    } else if follows_urn and rng.chance(0.6) {
+      pick(edit rng, [0, 0, rules.ashes_height / 2, rules.ashes_height - 1])
+    } else {
+      rules.ashes_height
+    }
+
+    follows_urn = kind == "ashes"
     burials.push(Map.of_pairs([
       ("grave", spelling(edit rng, name)),
       ("kind", spelling(edit rng, kind)),
@@ -149,6 +160,8 @@ pub fn cemetery(seed: Int) -> Cemetery {
     rest_years: pick(edit rng, [0, 1, 15, 15, 20, 100, 9000]),
     ashes_during_rest: rng.chance(0.5),
   }
+
+  if rng.chance(0.6) { rules.urns_per_level = pick(edit rng, [1, 2, 2, 3, 4]) }
 
   // A rest of 15 years that ends in 2027 began in a leap year.
   (year, day) = pick(edit rng, [

@@ -366,6 +366,99 @@ test "approved ashes say where they'd take the last coffin space" with scenarios
   })
 }
 
+test "ashes may go beside the urns on the top level" with scenarios {
+  graves = """
+    A1,240,1950-01-01,perpetual
+    A2,240,1950-01-01,perpetual
+    A3,240,1950-01-01,perpetual
+    A4,240,1950-01-01,perpetual
+    A5,240,1950-01-01,perpetual
+    A6,240,1950-01-01,perpetual
+    """
+  burials = """
+    A1,coffin,1990-01-01,240
+    A1,ashes,2000-05-01,75
+    A1,ashes,2001-05-01,75
+    A2,coffin,1990-01-01,240
+    A2,ashes,2000-05-01,120
+    A3,coffin,1990-01-01,240
+    A3,ashes,2000-05-01,75
+    A3,ashes,2001-05-01,75
+    A3,ashes,2002-05-01,75
+    A3,ashes,2003-05-01,75
+    A3,ashes,2004-05-01,75
+    A4,coffin,1990-01-01,240
+    A4,ashes,2000-05-01,60
+    A5,coffin,1990-01-01,240
+    A5,ashes,2000-05-01,105
+    A5,ashes,2001-05-01,90
+    A5,ashes,2002-05-01,75
+    A5,ashes,2003-05-01,104
+    A6,coffin,1990-01-01,240
+    A6,ashes,2000-05-01,180
+    """
+  with_records(graves, burials, () => {
+    write_file("rules.csv", usual_rules_text + "\nurns_per_level,4")
+    expected = """
+      {usual_heading}
+      Up to 4 urns may share a level.
+
+      A1: ASHES ONLY
+        Coffin  no: too little depth, as 150 cm is needed
+        Ashes   yes, at a depth of 75 cm beside 2 urns
+        Tenure  current, and perpetual
+        Rest    over since 2010-01-01, for the coffin of 1990-01-01
+        Depth   45 cm free of 240 cm dug, above the ashes of 2000-05-01 at 75 cm (burials line 3)
+        Count   not checked, as the graves file has no burial_count column
+
+      A2: ASHES ONLY
+        Coffin  no: too little depth, as 150 cm is needed
+        Ashes   yes, at a depth of 75 to 90 cm, or at 120 cm beside 1 urn
+        Tenure  current, and perpetual
+        Rest    over since 2010-01-01, for the coffin of 1990-01-01
+        Depth   90 cm free of 240 cm dug, above the ashes of 2000-05-01 at 120 cm (burials line 6)
+        Count   not checked, as the graves file has no burial_count column
+
+      A3: NEITHER
+        Coffin  no: too little depth, as 150 cm is needed
+        Ashes   no: too little depth, as 75 cm is needed, and the top level is full
+        Tenure  current, and perpetual
+        Rest    over since 2010-01-01, for the coffin of 1990-01-01
+        Depth   45 cm free of 240 cm dug, above the ashes of 2000-05-01 at 75 cm (burials line 8)
+        Count   not checked, as the graves file has no burial_count column
+
+      A4: NEITHER
+        Coffin  no: too little depth, as 150 cm is needed
+        Ashes   no: too little depth, as 75 cm is needed
+        Tenure  current, and perpetual
+        Rest    over since 2010-01-01, for the coffin of 1990-01-01
+        Depth   30 cm free of 240 cm dug, above the ashes of 2000-05-01 at 60 cm (burials line 14)
+        Count   not checked, as the graves file has no burial_count column
+
+      A5: ASHES ONLY
+        Coffin  no: too little depth, as 150 cm is needed
+        Ashes   yes, at a depth of 75 cm beside 3 urns
+        Tenure  current, and perpetual
+        Rest    over since 2010-01-01, for the coffin of 1990-01-01
+        Depth   45 cm free of 240 cm dug, above the ashes of 2002-05-01 at 75 cm (burials line 18)
+        Count   not checked, as the graves file has no burial_count column
+
+      A6: COFFIN OR ASHES
+        Coffin  yes, at a depth of 150 cm
+        Ashes   yes, at a depth of 75 to 150 cm, or at 180 cm beside 1 urn
+        Tenure  current, and perpetual
+        Rest    over since 2010-01-01, for the coffin of 1990-01-01
+        Depth   150 cm free of 240 cm dug, above the ashes of 2000-05-01 at 180 cm (burials line 21)
+        Count   not checked, as the graves file has no burial_count column
+        Space   ashes shallower than 180 cm would leave no room for a coffin
+
+      6 graves (coffin or ashes: 1, coffin only: 0, ashes only: 3, neither: 2, needs review: 0)
+
+      """
+    expect run_command(usual_arguments) == CommandResult { stdout: expected }
+  })
+}
+
 test "a misspelled burial_count doesn't turn that check off unnoticed" with scenarios {
   with_records("", "", () => {
     write_file("graves.csv", "Burial Count,{graves_header}2,A1,240,1980-01-01,perpetual")
@@ -397,6 +490,10 @@ test "a file that can't be used is named, and nothing is approved" with scenario
     write_file("rules.csv", "{usual_rules_text}\nopened_on,1921")
     expect run_command(usual_arguments)
       == refusal("rules.csv: opened_on has to be a date (YYYY-MM-DD)")
+
+    write_file("rules.csv", "{usual_rules_text}\nurns_per_level,0")
+    expect run_command(usual_arguments)
+      == refusal("rules.csv: urns_per_level has to be a whole number, 1 or more")
   })
 }
 
@@ -461,7 +558,8 @@ test "the made-up cemeteries bring up everything that a report can say" with sce
       but the burials file has|deeper than the dug|too shallow|after the proposed date
       after the tenure ended|overlaps|is beneath|The cemetery opened|before the cemetery opened
       grave "Plot |grave "plot-0|grave "P.lot|grave "Plot\u{200b}|grave "Plot1/0
-      Space   ashes shallower|Space   these ashes
+      Space   ashes shallower|Space   these ashes|may share a level|cm beside 1 urn|cm beside 2 urns
+      , or at |the top level is full
       """
     expect phrases.replace("\n", "|").split('|').filter(phrase => reports.count(phrase) < 3) == []
   })

@@ -156,13 +156,43 @@ fn rest(pasts: [Past], years: Int, date: Str) -> (Bool, Text) {
   (first <= date, "{if first <= date { "over since" } else { "not over until" }} {first}, {whose}")
 }
 
-fn answer(is_held: Bool, has_rested: Bool, least: Int, free: Int) -> Text {
+// The depths at which a burial fits, the words for each place, and the words for there being none.
+data Offer { depths: List<Int> = [], places: List<Text> = [], shortage: Text }
+
+fn Offer.add(edit self, least: Int, most: Int, how: Str = "") {
+  if least > most { return }
+  for depth in least..=most { @depths.push(depth) }
+  @places.push("{least}{if most > least { " to {most}" } else { "" }} cm{how}")
+}
+
+fn offer_on_top(least: Int, free: Int) -> Offer {
+  var offer = Offer { shortage: "too little depth, as {least} cm is needed" }
+  offer.add(least, free)
+  offer
+}
+
+fn ashes_offer(free: Int, pasts: [Past], rules: LocalRules) -> Offer {
+  var offer = offer_on_top(rules.ashes_height + rules.ashes_cover, free)
+  first = pasts.min_by(past => past.base) else return offer
+  if first.is_coffin { return offer }
+
+  limit = rules.urns_per_level else 1
+  level = pasts.count(past => max(past.top, first.top) < min(past.base, first.base))
+  if level < limit and first.top >= rules.ashes_cover {
+    offer.add(first.base, first.base, " beside {level.with_noun("urn")}")
+  }
+
+  if level >= limit and limit > 1 { offer.shortage += ", and the top level is full" }
+  offer
+}
+
+fn answer(is_held: Bool, has_rested: Bool, offer: Offer) -> Text {
   var against = List<Text>()
   if not is_held { against.push("the tenure isn't current") }
   if not has_rested { against.push("the rest isn't over") }
-  if free < least { against.push("too little depth, as {least} cm is needed") }
+  if offer.depths.is_empty() { against.push(offer.shortage) }
   if against.size > 0 { return "no: {against.join("; ")}" }
-  "yes, at a depth of {least}{if free > least { " to {free}" } else { "" }} cm"
+  "yes, at a depth of {offer.places.join(", or at ")}"
 }
 
 fn has_coffin_space(dug: Int, pasts: [Past], rules: LocalRules) -> Bool {
@@ -220,15 +250,12 @@ fn assessment(listing: FileRow, pasts: [Past], rules: LocalRules, date: Str) -> 
 
   is_held = start <= date <= end
   (has_rested, rest_words) = rest(pasts, rules.rest_years, date)
-  coffin = answer(is_held, has_rested, rules.coffin_height + rules.coffin_cover, free)
+  coffin = answer(is_held, has_rested, offer_on_top(rules.coffin_height + rules.coffin_cover, free))
   may_add_ashes = has_rested or rules.ashes_during_rest
-  ashes = answer(is_held, may_add_ashes, rules.ashes_height + rules.ashes_cover, free)
+  for_ashes = ashes_offer(free, pasts, rules)
+  ashes = answer(is_held, may_add_ashes, for_ashes)
   label = labels[2 * Int(coffin.starts_with("no")) + Int(ashes.starts_with("no"))]
-  var offered = List<Int>()
-  if ashes.starts_with("yes") {
-    for base in rules.ashes_height + rules.ashes_cover..=free { offered.push(base) }
-  }
-
+  offered: List<Int> = if ashes.starts_with("yes") { for_ashes.depths } else { [] }
   (
     label,
     [
@@ -299,6 +326,10 @@ pub fn report(cemetery: Cemetery, asked: [Text]) -> List<Text> {
     "A coffin rests for {rules.rest_years.with_noun("year")}. Ashes "
       + "{if rules.ashes_during_rest { "may" } else { "may not" }} be added during a rest.",
   ]
+  if rules.urns_per_level is some(limit) and limit > 1 {
+    lines.push("Up to {limit} urns may share a level.")
+  }
+
   if rules.opened_on is some(opened) { lines.push("The cemetery opened on {opened}.") }
   lines.push("")
 

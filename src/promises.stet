@@ -67,8 +67,9 @@ pub proof fn no_remains_are_dug_into(grave: Grave, rules: Rules, date: Date) {
         every place in places {
           every burial in grave.burials {
             place.most
-                + (if burial.kind is :coffin { rules.coffin.height } else { rules.ashes.height })
-              <= burial.depth
+                  + (if burial.kind is :coffin { rules.coffin.height } else { rules.ashes.height })
+                <= burial.depth
+              or (place.way is :beside(_) and burial.kind is :ashes)
           }
         }
       }
@@ -76,14 +77,21 @@ pub proof fn no_remains_are_dug_into(grave: Grave, rules: Rules, date: Date) {
   }
 }
 
-// A gravedigger may pick any depth in the range that the report gives.
+// A gravedigger may pick any depth that the report gives.
 pub proof fn every_offered_depth_is_safe(grave: Grave, rules: Rules, date: Date, depth: Int) {
   claim if judge(grave, rules, date) is :assessed(assessment) {
     every (answer, space) in [(assessment.coffin, rules.coffin), (assessment.ashes, rules.ashes)] {
-      if answer is :yes(places) and (any place in places { place.least <= depth <= place.most }) {
-        depth - space.height >= space.cover
-          and (every listing in grave.listings { depth <= listing.dug_depth })
-          and every burial in grave.burials { depth <= burial.top(rules) }
+      if answer is :yes(places) {
+        every place in places {
+          if place.least <= depth <= place.most {
+            depth - space.height >= space.cover
+              and (every listing in grave.listings { depth <= listing.dug_depth })
+              and every burial in grave.burials {
+                depth <= burial.top(rules)
+                  or (place.way is :beside(_) and burial.kind is :ashes and depth <= burial.depth)
+              }
+          }
+        }
       }
     }
   }

@@ -1,6 +1,6 @@
 // Words the reasons for a verdict, as lines for a clerk to read.
 import ./cemetery { BadCell, Burial, Listing, Rules }
-import ./depths { Place, SpaceLoss, least_depth }
+import ./depths { Place, Shortage, SpaceLoss, least_depth }
 import ./eligibility { Answer, Assessment, Obstacle, Rest }
 import ./review { Problem, Verdict }
 
@@ -79,16 +79,25 @@ fn count_text(listing: Listing) -> Text {
   }
 }
 
+table shortage_text(shortage: Shortage) -> Str {
+  :plain      => ""
+  :full_level => ", and the top level is full"
+}
+
 fn obstacle_text(obstacle: Obstacle, least: i128) -> Text {
   match obstacle {
     :tenure => "the tenure isn't current"
     :rest => "the rest isn't over"
-    :depth => "too little depth, as {least} cm is needed"
+    :depth(shortage) => "too little depth, as {least} cm is needed{shortage_text(shortage)}"
   }
 }
 
 fn place_text(place: Place) -> Text {
-  if place.least == place.most { "{place.most} cm" } else { "{place.least} to {place.most} cm" }
+  range = if place.least == place.most { "{place.most}" } else { "{place.least} to {place.most}" }
+  match place.way {
+    :on_top => "{range} cm"
+    :beside(urns) => "{range} cm beside {urns.with_noun("urn", "urns")}"
+  }
 }
 
 fn answer_text(answer: Answer, least: i128) -> Text {

@@ -44,13 +44,18 @@ pub proof fn the_outcome_follows_the_rules(grave: Grave, rules: Rules, date: Dat
 fn heading(rules: Rules, date: Date) -> Text {
   rest = rules.rest_years.with_noun("year", "years")
   ashes = if rules.ashes_during_rest { "may" } else { "may not" }
-  opening = if rules.opened_on is some(day) { "The cemetery opened on {day}.\n" } else { "" }
+  var optional = ""
+  if rules.urns_per_level > 1 {
+    optional.add("Up to {rules.urns_per_level.with_commas()} urns may share a level.\n")
+  }
+
+  if rules.opened_on is some(day) { optional.add("The cemetery opened on {day}.\n") }
   """
     Grave reuse report for a burial on {date}
     A coffin takes {rules.coffin.height} cm, with {rules.coffin.cover} cm of soil above.
     Ashes take {rules.ashes.height} cm, with {rules.ashes.cover} cm of soil above.
     A coffin rests for {rest}. Ashes {ashes} be added during a rest.
-    {opening}
+    {optional}
     """
 }
 

@@ -1,4 +1,5 @@
-// Reads the local rules. None has a default, since a guess could approve what a cemetery forbids.
+// Reads the local rules. A guess could approve what a cemetery forbids, so the only rules that have
+// a default are those for urns, which then allow nothing more.
 import time { Date }
 import ./cemetery { Rules, Space }
 import ./sheet { BadFile }
@@ -10,9 +11,12 @@ type Rule =
   | ashes_cover_cm
   | rest_years
   | ashes_during_rest
+  | urns_per_level
   | opened_on
 
 type Values { by_rule: Map<Rule, Text> }
+
+fn Values.has(self, rule: Rule) -> Bool { @by_rule.has(rule) }
 
 fn Values.text(self, rule: Rule) -> Str {
   @by_rule.get(rule) else fail BadFile { message: "the rule {rule.name} is missing" }
@@ -53,7 +57,7 @@ pub fn read(text: Str) -> Rules {
 
     name = row.cell("rule")
     rule = Rule.from_name(name.lower_ascii()) else fail row.error("there's no rule \"{name}\"")
-    if values.by_rule.has(rule) { fail row.error("{rule.name} is given twice") }
+    if values.has(rule) { fail row.error("{rule.name} is given twice") }
     values.by_rule[rule] = row.cell("value")
   }
 
@@ -62,6 +66,11 @@ pub fn read(text: Str) -> Rules {
     ashes: values.space(:ashes_height_cm, :ashes_cover_cm),
     rest_years: values.number(:rest_years, least: 0),
     ashes_during_rest: values.yes_or_no(:ashes_during_rest),
+    urns_per_level: if values.has(:urns_per_level) {
+      values.number(:urns_per_level, least: 1)
+    } else {
+      1
+    },
     opened_on: values.optional_date(:opened_on),
   }
 }

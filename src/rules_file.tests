@@ -42,6 +42,15 @@ test "the opening may be left out, or else is one date" {
     == "line 9: opened_on is given twice"
 }
 
+test "urns_per_level is 1 if it's left out, or else is one whole number" {
+  expect read(usual_rules_text).urns_per_level == 1
+  expect read("{usual_rules_text}\nurns_per_level,4") == Rules { ..usual_rules, urns_per_level: 4 }
+  expect error_after("yes", "yes\nurns_per_level,{each("", " ", "0", "-1", "2.5", "yes")}")
+    == "urns_per_level has to be a whole number, 1 or more"
+  expect error_after("yes", "yes\nurns_per_level,1\nurns_per_level,1")
+    == "line 9: urns_per_level is given twice"
+}
+
 test "a file that isn't a table of rules is refused" {
   expect read("") fails BadFile { message: "the header has no rule column" }
   expect error_after("value", "amount") == "the header has no value column"
