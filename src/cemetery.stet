@@ -19,6 +19,7 @@ pub data Rules {
   rest_years: Years,
   ashes_during_rest: Bool,
   urns_per_level: UrnLimit = 1,
+  lift_urns: Bool = false,
   opened_on: Date? = none,
 }
 

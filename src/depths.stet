@@ -5,14 +5,14 @@ import ./cemetery { Burial, Kind, Listing, Rules }
 // shallowest burial or the bottom of the grave.
 pub data Room { depth: Int, above: Burial? }
 
-// Whether a new burial goes over all that's there, or on a level that has this many urns.
-pub type Way = on_top | beside(urns: Size)
+// A new burial goes over all that's there, on a level that has some urns, or under lifted ones.
+pub type Way = on_top | beside(urns: Size) | after_lifting(urns: List<Burial>)
 
 // A new burial's base may lie at any depth from `least` to `most`.
 pub data Place { least: Int, most: Int, way: Way }
 
 // What more there is to say when a burial has too little depth.
-pub type Shortage = plain | full_level
+pub type Shortage = plain | full_level | despite_lifting
 
 // Places are listed from the shallowest down.
 pub type Fit = at(List<Place>) | too_shallow(Shortage)
@@ -64,6 +64,30 @@ spec fn has_full_top_level(listing: Listing, burials: [Burial], rules: Rules) ->
   }
 }
 
+// The urns that are above the shallowest coffin, or else above the bottom of the grave.
+spec fn liftable(listing: Listing, burials: [Burial], rules: Rules) -> [Burial] {
+  burials.filter(
+    urn => urn.kind is :ashes and is_over_coffins(urn.top(rules) + 1, listing, burials, rules)
+  )
+}
+
+spec fn depth_needed_under(urns: Int, rules: Rules) -> Int {
+  levels = urns.ceil_div(rules.urns_per_level)
+  rules.coffin.height + max(rules.coffin.cover, levels * rules.ashes.height + rules.ashes.cover)
+}
+
+spec fn is_lifting_tried(listing: Listing, burials: [Burial], rules: Rules) -> Bool {
+  rules.lift_urns
+    and not is_clear_to(depth_needed(:coffin, rules), listing, burials, rules)
+    and liftable(listing, burials, rules).size > 0
+}
+
+spec fn fits_after_lifting(depth: Int, listing: Listing, burials: [Burial], rules: Rules) -> Bool {
+  is_lifting_tried(listing, burials, rules)
+    and depth >= depth_needed_under(liftable(listing, burials, rules).size, rules)
+    and is_over_coffins(depth, listing, burials, rules)
+}
+
 // Whether a new burial may have its base at `depth`.
 pub spec fn fits_at(
   depth: Int,
@@ -74,12 +98,15 @@ pub spec fn fits_at(
 ) -> Bool {
   (depth >= depth_needed(kind, rules) and is_clear_to(depth, listing, burials, rules))
     or (kind is :ashes and fits_beside(depth, listing, burials, rules))
+    or (kind is :coffin and fits_after_lifting(depth, listing, burials, rules))
 }
 
 // Whether it fits at some depth.
 pub spec fn has_depth_for(kind: Kind, listing: Listing, burials: [Burial], rules: Rules) -> Bool {
+  under_urns = depth_needed_under(liftable(listing, burials, rules).size, rules)
   is_clear_to(depth_needed(kind, rules), listing, burials, rules)
     or (kind is :ashes and any urn in burials { fits_beside(urn.depth, listing, burials, rules) })
+    or (kind is :coffin and fits_after_lifting(under_urns, listing, burials, rules))
 }
 
 pub spec fn shortage_for(
@@ -90,6 +117,8 @@ pub spec fn shortage_for(
 ) -> Shortage {
   if kind is :ashes and rules.urns_per_level > 1 and has_full_top_level(listing, burials, rules) {
     :full_level
+  } else if kind is :coffin and is_lifting_tried(listing, burials, rules) {
+    :despite_lifting
   } else {
     :plain
   }
@@ -113,6 +142,10 @@ spec fn Place.is_true_of(
       and @least == @most
       and fits_beside(@most, listing, burials, rules)
       and urns == urns_overlapping(@most, burials, rules)
+    :after_lifting(urns) => kind is :coffin
+      and urns == liftable(listing, burials, rules)
+      and fits_after_lifting(@least, listing, burials, rules)
+      and fits_after_lifting(@most, listing, burials, rules)
   }
 }
 
@@ -232,12 +265,30 @@ fn place_on_top(kind: Kind, room: Room, rules: Rules) -> Place? {
   Place { least: Int(least), most: room.depth, way: :on_top }
 }
 
-pub fn fit_coffin(room: Room, rules: Rules) -> Fit {
-  if place_on_top(:coffin, room, rules) is some(place) {
-    :at([place])
-  } else {
-    :too_shallow(:plain)
-  }
+fn urns_above(floor: Int, burials: [Burial], rules: Rules) -> List<Burial> {
+  burials.filter(urn => urn.kind is :ashes and urn.top(rules) < floor)
+}
+
+// The shallowest depth for the base of a coffin that has this many urns put back over it.
+fn least_depth_under(urns: Size, rules: Rules) -> i128 {
+  claim result == depth_needed_under(urns, rules)
+
+  levels = urns.ceil_div(rules.urns_per_level)
+  over_coffin = i128(levels) * rules.ashes.height + rules.ashes.cover
+  max(over_coffin, i128(rules.coffin.cover)) + rules.coffin.height
+}
+
+pub fn fit_coffin(room: Room, listing: Listing, burials: [Burial], rules: Rules) -> Fit {
+  if place_on_top(:coffin, room, rules) is some(place) { return :at([place]) }
+  if not rules.lift_urns { return :too_shallow(:plain) }
+
+  floor = floor_of(listing, burials, rules)
+  urns = urns_above(floor, burials, rules)
+  if urns.is_empty() { return :too_shallow(:plain) }
+
+  least = least_depth_under(urns.size, rules)
+  if least > floor { return :too_shallow(:despite_lifting) }
+  :at([Place { least: Int(least), most: floor, way: :after_lifting(urns) }])
 }
 
 pub fn fit_ashes(room: Room, listing: Listing, burials: [Burial], rules: Rules) -> Fit {
@@ -255,7 +306,18 @@ pub fn fit_ashes(room: Room, listing: Listing, burials: [Burial], rules: Rules) 
 }
 
 // `places` are those offered for ashes, in a grave that has depth for a coffin.
-pub fn space_loss(places: [Place], rules: Rules) -> SpaceLoss? {
+pub fn space_loss(
+  places: [Place],
+  listing: Listing,
+  burials: [Burial],
+  rules: Rules,
+) -> SpaceLoss? {
+  // Wherever the new urn goes, it would be one more to lift.
+  if rules.lift_urns {
+    floor = floor_of(listing, burials, rules)
+    if least_depth_under(urns_above(floor, burials, rules).size + 1, rules) <= floor { return none }
+  }
+
   under_a_coffin = least_depth(:coffin, rules) + rules.ashes.height
   if places.all(place => place.least >= under_a_coffin) { return none }
 

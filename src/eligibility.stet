@@ -146,10 +146,10 @@ pub fn assess(listing: Listing, burials: [Burial], rules: Rules, date: Date) -> 
   tenure = listing.tenure.status(date)
   rest = rest_on(date, burials, rules)
   room = room_in(listing, burials, rules)
-  coffin_fit = fit_coffin(room, rules)
+  coffin_fit = fit_coffin(room, listing, burials, rules)
   ashes = answer_for(:ashes, tenure, rest, fit_ashes(room, listing, burials, rules), rules)
   loss = if ashes is :yes(places) and coffin_fit is :at(_) {
-    space_loss(places, rules)
+    space_loss(places, listing, burials, rules)
   } else {
     none
   }

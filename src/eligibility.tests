@@ -86,6 +86,34 @@ test "an urn under a coffin isn't on a level that can be shared" {
     == :no([:depth(:plain)])
 }
 
+const lifting_rules = Rules { ..usual_rules, lift_urns: true }
+
+fn under(urns: [Burial], least: Int, most: Int) -> Answer {
+  :yes([Place { least, most, way: :after_lifting(urns) }])
+}
+
+test "lifted urns need room to go back under their soil, to the centimetre" {
+  urns = [ashes("2000-01-01", 75), ashes("2001-01-01", 75), ashes("2002-01-01", 105)]
+  expect answers(195, urns, rules: lifting_rules).0 == under(urns, 195, 195)
+  expect answers(194, urns, rules: lifting_rules).0 == :no([:depth(:despite_lifting)])
+  expect answers(194, urns, rules: Rules { ..lifting_rules, urns_per_level: 2 }).0
+    == under(urns, 165, 194)
+  expect answers(194, urns, rules: Rules { ..lifting_rules, urns_per_level: Int.max_value() }).0
+    == under(urns, 150, 194)
+}
+
+test "only the urns above the shallowest coffin are lifted, and only if they have to be" {
+  (buried, loose) = (ashes("1985-01-01", 240), ashes("2000-01-01", 75))
+  expect answers(
+    300,
+    [loose, coffin("1980-01-01", 300), buried, coffin("1990-01-01", 210)],
+    rules: lifting_rules,
+  ).0 == under([loose], 150, 150)
+  expect answers(300, [buried, coffin("1990-01-01", 209)], rules: lifting_rules).0
+    == :no([:depth(:plain)])
+  expect answers(300, [ashes("2000-01-01", 180)], rules: lifting_rules).0 == between(150, 150)
+}
+
 fn loss_in(dug_depth: Depth, burials: [Burial], rules: Rules = usual_rules) -> SpaceLoss? {
   assess(dug_to(dug_depth), burials, rules, day("2027-03-01")).space_loss
 }
@@ -111,6 +139,17 @@ test "the depth that keeps the coffin space is one that's offered" {
   expect loss_in(300, [ashes("2000-01-01", 210)], rules) == :shallower_than(180)
 }
 
+test "a coffin space that lifting gives is kept only if the new urn can go back too" {
+  urn = [ashes("2000-01-01", 120)]
+  expect loss_in(165, urn, lifting_rules) is none
+  expect loss_in(164, urn, lifting_rules) == :at_any_depth
+  expect loss_in(164, urn, Rules { ..lifting_rules, urns_per_level: 2 }) is none
+
+  // Too many to lift, but deep enough for a coffin to go above them.
+  crowd = List.filled(5, ashes("2000-01-01", 240))
+  expect loss_in(240, crowd, lifting_rules) == :shallower_than(180)
+}
+
 test "the largest numbers don't overflow" {
   most = Int.max_value()
   rules = Rules { ..usual_rules, coffin: Space { height: most, cover: most }, rest_years: most }
@@ -119,4 +158,8 @@ test "the largest numbers don't overflow" {
   expect answers(most, [], rules: rules) == (:no([:depth(:plain)]), between(75, most))
   expect loss_in(most, [], Rules { ..usual_rules, coffin: Space { height: most, cover: 0 } })
     == :at_any_depth
+
+  tall_urns = Rules { ..lifting_rules, ashes: Space { height: most, cover: most } }
+  expect answers(most, List.filled(3, ashes("1990-01-01", most)), rules: tall_urns)
+    == (:no([:depth(:despite_lifting)]), :no([:depth(:plain)]))
 }

@@ -10,6 +10,7 @@ pub data LocalRules {
   rest_years: Int,
   ashes_during_rest: Bool,
   urns_per_level: Int? = none,
+  lift_urns: Text? = none,
   opened_on: Text? = none,
 }
 
@@ -23,6 +24,7 @@ pub fn LocalRules.file_text(self) -> Text {
   """
     rule,value
     {if @opened_on is some(day) { "opened_on,{day}" } else { "" }}
+    {if @lift_urns is some(word) { "lift_urns,{word}" } else { "" }}
     {if @urns_per_level is some(limit) { "urns_per_level,{limit}" } else { "" }}
     ashes_during_rest,{if @ashes_during_rest { "yes" } else { "no" }}
     rest_years,{@rest_years}
@@ -72,7 +74,8 @@ fn misspelling(edit rng: Rng, number: Int) -> Text {
 type Cells = Map<Text, Text>
 
 // Returns a grave's row and its burials' rows. The burials are stacked from the top down, each
-// older than the one above it, and then a slip may spoil that. An urn may overlap the one before.
+// older than the one above it, and then a slip may spoil that. An urn may overlap the one before,
+// or be older than a coffin beneath it.
 fn grave_rows(edit rng: Rng, name: Str, rules: LocalRules, year: Int) -> (Cells, List<Cells>) {
   coffin_need = rules.coffin_height + rules.coffin_cover
   ashes_need = rules.ashes_height + rules.ashes_cover
@@ -92,10 +95,11 @@ fn grave_rows(edit rng: Rng, name: Str, rules: LocalRules, year: Int) -> (Cells,
     }
 
     follows_urn = kind == "ashes"
+    was_lifted = kind == "ashes" and rules.lift_urns is not none and rng.chance(0.2)
     burials.push(Map.of_pairs([
       ("grave", spelling(edit rng, name)),
       ("kind", spelling(edit rng, kind)),
-      ("date", date_in(edit rng, buried)),
+      ("date", date_in(edit rng, if was_lifted { buried - 40 } else { buried })),
       ("depth_cm", "{depth}"),
     ]))
     depth += slip(edit rng)
@@ -162,6 +166,9 @@ pub fn cemetery(seed: Int) -> Cemetery {
   }
 
   if rng.chance(0.6) { rules.urns_per_level = pick(edit rng, [1, 2, 2, 3, 4]) }
+  if rng.chance(0.6) {
+    rules.lift_urns = pick(edit rng, ["yes", "yes", "yes", "no"])
+  }
 
   // A rest of 15 years that ends in 2027 began in a leap year.
   (year, day) = pick(edit rng, [

@@ -61,14 +61,14 @@ fn past_of(row: FileRow, rules: LocalRules) -> Past {
 }
 
 // Each coffin is compared with all the ashes and with the coffins before it, until one clashes.
-fn clashes(pasts: [Past]) -> List<Text> {
+fn clashes(pasts: [Past], rules: LocalRules) -> List<Text> {
   var found = List<Text>()
   for i, a in pasts {
     for j, b in pasts {
       if not a.is_coffin or (b.is_coffin and j >= i) { continue }
       if max(a.top, b.top) < min(a.base, b.base) {
         found.push("{a.words} overlaps {b.words}")
-      } else if a.date > b.date and a.base > b.base {
+      } else if a.date > b.date and a.base > b.base and (b.is_coffin or rules.lift_urns != "yes") {
         found.push("buried later but deeper: {a.words} is beneath {b.words}")
       } else if b.date > a.date and b.base > a.base {
         found.push("buried later but deeper: {b.words} is beneath {a.words}")
@@ -116,7 +116,7 @@ fn contradictions(listing: FileRow, pasts: [Past], rules: LocalRules, date: Str)
     }
   }
 
-  found + clashes(pasts)
+  found + clashes(pasts, rules)
 }
 
 fn line_numbers(rows: [FileRow]) -> Text {
@@ -157,7 +157,12 @@ fn rest(pasts: [Past], years: Int, date: Str) -> (Bool, Text) {
 }
 
 // The depths at which a burial fits, the words for each place, and the words for there being none.
-data Offer { depths: List<Int> = [], places: List<Text> = [], shortage: Text }
+data Offer {
+  depths: List<Int> = [],
+  places: List<Text> = [],
+  shortage: Text,
+  lifted: List<Past> = [],
+}
 
 fn Offer.add(edit self, least: Int, most: Int, how: Str = "") {
   if least > most { return }
@@ -168,6 +173,37 @@ fn Offer.add(edit self, least: Int, most: Int, how: Str = "") {
 fn offer_on_top(least: Int, free: Int) -> Offer {
   var offer = Offer { shortage: "too little depth, as {least} cm is needed" }
   offer.add(least, free)
+  offer
+}
+
+// Lifts the urns, and puts them back one at a time. Returns them, and a coffin's least and greatest
+// depth under them.
+fn lifting(dug: Int, pasts: [Past], rules: LocalRules) -> (List<Past>, Int, Int) {
+  bottom = pasts.filter(past => past.is_coffin).map(past => past.top).min() else dug
+  urns =
+    pasts.filter(past => rules.lift_urns == "yes" and not past.is_coffin and past.base <= bottom)
+  var over_coffin = rules.ashes_cover, vacant = 0
+  for _ in urns {
+    if vacant == 0 {
+      over_coffin += rules.ashes_height
+      vacant = rules.urns_per_level else 1
+    }
+
+    vacant -= 1
+  }
+
+  (urns, rules.coffin_height + max(rules.coffin_cover, over_coffin), bottom)
+}
+
+fn coffin_offer(free: Int, dug: Int, pasts: [Past], rules: LocalRules) -> Offer {
+  var offer = offer_on_top(rules.coffin_height + rules.coffin_cover, free)
+  (urns, least, most) = lifting(dug, pasts, rules)
+  if offer.depths.is_empty() and urns.size > 0 {
+    offer.add(least, most, ", after lifting {urns.size.with_noun("urn")}")
+    offer.shortage += ", and lifting urns won't make room"
+    offer.lifted = urns
+  }
+
   offer
 }
 
@@ -197,7 +233,10 @@ fn answer(is_held: Bool, has_rested: Bool, offer: Offer) -> Text {
 
 fn has_coffin_space(dug: Int, pasts: [Past], rules: LocalRules) -> Bool {
   least = rules.coffin_height + rules.coffin_cover
-  least <= dug and pasts.all(past => least <= past.top)
+  if least <= dug and pasts.all(past => least <= past.top) { return true }
+
+  (urns, under_urns, most) = lifting(dug, pasts, rules)
+  urns.size > 0 and under_urns <= most
 }
 
 // Buries an urn at each offered depth in turn, and looks at whether a coffin would still fit.
@@ -250,7 +289,9 @@ fn assessment(listing: FileRow, pasts: [Past], rules: LocalRules, date: Str) -> 
 
   is_held = start <= date <= end
   (has_rested, rest_words) = rest(pasts, rules.rest_years, date)
-  coffin = answer(is_held, has_rested, offer_on_top(rules.coffin_height + rules.coffin_cover, free))
+  for_coffin = coffin_offer(free, dug, pasts, rules)
+  coffin = answer(is_held, has_rested, for_coffin)
+  lifted: List<Past> = if coffin.starts_with("yes") { for_coffin.lifted } else { [] }
   may_add_ashes = has_rested or rules.ashes_during_rest
   for_ashes = ashes_offer(free, pasts, rules)
   ashes = answer(is_held, may_add_ashes, for_ashes)
@@ -265,7 +306,9 @@ fn assessment(listing: FileRow, pasts: [Past], rules: LocalRules, date: Str) -> 
       "Rest    {rest_words}",
       "Depth   {free} cm free of {dug} cm dug, {below}",
       "Count   {count}",
-    ] + space_lines(offered, dug, pasts, rules),
+    ]
+      + lifted.map(urn => "Lift    {urn.words}")
+      + space_lines(offered, dug, pasts, rules),
   )
 }
 
@@ -330,6 +373,7 @@ pub fn report(cemetery: Cemetery, asked: [Text]) -> List<Text> {
     lines.push("Up to {limit} urns may share a level.")
   }
 
+  if rules.lift_urns == "yes" { lines.push("Urns may be lifted for a coffin.") }
   if rules.opened_on is some(opened) { lines.push("The cemetery opened on {opened}.") }
   lines.push("")
 

@@ -69,7 +69,7 @@ pub proof fn no_remains_are_dug_into(grave: Grave, rules: Rules, date: Date) {
             place.most
                   + (if burial.kind is :coffin { rules.coffin.height } else { rules.ashes.height })
                 <= burial.depth
-              or (place.way is :beside(_) and burial.kind is :ashes)
+              or (place.way is not :on_top and burial.kind is :ashes)
           }
         }
       }
@@ -89,6 +89,9 @@ pub proof fn every_offered_depth_is_safe(grave: Grave, rules: Rules, date: Date,
               and every burial in grave.burials {
                 depth <= burial.top(rules)
                   or (place.way is :beside(_) and burial.kind is :ashes and depth <= burial.depth)
+                  or (place.way is :after_lifting(urns)
+                    and burial.kind is :ashes
+                    and urns.has(burial))
               }
           }
         }

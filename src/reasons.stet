@@ -80,8 +80,9 @@ fn count_text(listing: Listing) -> Text {
 }
 
 table shortage_text(shortage: Shortage) -> Str {
-  :plain      => ""
-  :full_level => ", and the top level is full"
+  :plain           => ""
+  :full_level      => ", and the top level is full"
+  :despite_lifting => ", and lifting urns won't make room"
 }
 
 fn obstacle_text(obstacle: Obstacle, least: i128) -> Text {
@@ -97,6 +98,7 @@ fn place_text(place: Place) -> Text {
   match place.way {
     :on_top => "{range} cm"
     :beside(urns) => "{range} cm beside {urns.with_noun("urn", "urns")}"
+    :after_lifting(urns) => "{range} cm, after lifting {urns.size.with_noun("urn", "urns")}"
   }
 }
 
@@ -123,6 +125,13 @@ fn assessment_lines(assessment: Assessment, rules: Rules) -> List<Text> {
     "Depth   {depth_text(assessment)}",
     "Count   {count_text(assessment.listing)}",
   ]
+  if assessment.coffin is :yes(places) {
+    for place in places {
+      :after_lifting(urns) = place.way else continue
+      for urn in urns { details.push("Lift    {burial_text(urn)}") }
+    }
+  }
+
   if assessment.space_loss is some(loss) { details.push("Space   {space_text(loss)}") }
   details
 }

@@ -49,6 +49,7 @@ fn heading(rules: Rules, date: Date) -> Text {
     optional.add("Up to {rules.urns_per_level.with_commas()} urns may share a level.\n")
   }
 
+  if rules.lift_urns { optional.add("Urns may be lifted for a coffin.\n") }
   if rules.opened_on is some(day) { optional.add("The cemetery opened on {day}.\n") }
   """
     Grave reuse report for a burial on {date}

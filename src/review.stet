@@ -34,12 +34,17 @@ spec fn burial_is_sound(burial: Burial, listing: Listing, rules: Rules, date: Da
     and not (rules.opened_on is some(opened) and burial.date < opened)
 }
 
+spec fn may_have_been_lifted(upper: Burial, lower: Burial, rules: Rules) -> Bool {
+  rules.lift_urns and upper.kind is :ashes and lower.kind is :coffin
+}
+
 spec fn rests_on(upper: Burial, lower: Burial, rules: Rules) -> Bool {
-  upper.depth <= lower.top(rules) and upper.date >= lower.date
+  upper.depth <= lower.top(rules)
+    and (upper.date >= lower.date or may_have_been_lifted(upper, lower, rules))
 }
 
 // A coffin fills the width of a grave, so any other burial is wholly above or below it, and the
-// upper one wasn't buried first. Urns may stand side by side.
+// upper one wasn't buried first, unless it's an urn that was lifted. Urns may stand side by side.
 spec fn can_share(a: Burial, b: Burial, rules: Rules) -> Bool {
   (a.kind is :ashes and b.kind is :ashes) or rests_on(a, b, rules) or rests_on(b, a, rules)
 }
@@ -109,6 +114,7 @@ spec fn is_stacking_fault(problem: Problem, burials: [Burial], rules: Rules) -> 
     :beneath_earlier(later, earlier) => are_coffin_and_other(later, earlier, burials)
       and later.date > earlier.date
       and later.top(rules) >= earlier.depth
+      and not may_have_been_lifted(earlier, later, rules)
     else => false
   }
 }
@@ -180,6 +186,7 @@ fn clash(coffin: Burial, other: Burial, rules: Rules) -> Problem? {
 
   (upper, lower) = if coffin.depth < other.depth { (coffin, other) } else { (other, coffin) }
   if upper.depth > lower.top(rules) { return :overlap(coffin, other) }
+  if rules.lift_urns and upper.kind is :ashes and lower.kind is :coffin { return none }
   if lower.date > upper.date { return :beneath_earlier(lower, upper) }
   none
 }

@@ -1,8 +1,8 @@
 import ./samples { ashes, coffin, day, dug_to, usual_rules }
 import ./periods { Tenure }
 
-fn problems_of(grave: Grave) -> List<Problem> {
-  match judge(grave, usual_rules, day("2027-03-01")) {
+fn problems_of(grave: Grave, rules: Rules = usual_rules) -> List<Problem> {
+  match judge(grave, rules, day("2027-03-01")) {
     :review(problems) => problems
     :assessed(_) => []
   }
@@ -90,5 +90,24 @@ test "a burial can't have been made beneath an earlier one" {
   earlier = each(coffin("1990-01-01", 200), ashes("1990-01-01", 200))
   later = coffin("1990-01-02", 300)
   expect problems_with(each([earlier, later], [later, earlier]))
+    == [:beneath_earlier(later, earlier)]
+}
+
+fn problems_if_lifting(burials: [Burial]) -> List<Problem> {
+  grave = Grave { name: "A1", listings: [dug_to(300)], burials }
+  problems_of(grave, Rules { ..usual_rules, lift_urns: true })
+}
+
+test "where urns may be lifted, a coffin may be wholly beneath an earlier one" {
+  later = coffin("1990-01-02", 300)
+  (touching, overlapping) = (ashes("1990-01-01", 240), ashes("1990-01-01", 241))
+  expect problems_if_lifting(each([touching, later], [later, touching])) == []
+  expect problems_if_lifting([touching, overlapping, later]) == [:overlap(later, overlapping)]
+}
+
+test "lifting doesn't explain a burial beneath an earlier coffin" {
+  earlier = coffin("1990-01-01", 200)
+  later = each(coffin("1990-01-02", 300), ashes("1990-01-02", 300))
+  expect problems_if_lifting(each([earlier, later], [later, earlier]))
     == [:beneath_earlier(later, earlier)]
 }

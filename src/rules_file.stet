@@ -12,6 +12,7 @@ type Rule =
   | rest_years
   | ashes_during_rest
   | urns_per_level
+  | lift_urns
   | opened_on
 
 type Values { by_rule: Map<Rule, Text> }
@@ -71,6 +72,7 @@ pub fn read(text: Str) -> Rules {
     } else {
       1
     },
+    lift_urns: values.has(:lift_urns) and values.yes_or_no(:lift_urns),
     opened_on: values.optional_date(:opened_on),
   }
 }

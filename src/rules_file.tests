@@ -51,6 +51,14 @@ test "urns_per_level is 1 if it's left out, or else is one whole number" {
     == "line 9: urns_per_level is given twice"
 }
 
+test "lift_urns is no if it's left out, or else is yes or no once" {
+  expect not read(usual_rules_text + each("", "\nlift_urns,no")).lift_urns
+  expect read("{usual_rules_text}\nlift_urns,Yes") == Rules { ..usual_rules, lift_urns: true }
+  expect error_after("yes", "yes\nlift_urns,{each("", " ", "1", "maybe")}")
+    == "lift_urns has to be yes or no"
+  expect error_after("yes", "yes\nlift_urns,no\nlift_urns,no") == "line 9: lift_urns is given twice"
+}
+
 test "a file that isn't a table of rules is refused" {
   expect read("") fails BadFile { message: "the header has no rule column" }
   expect error_after("value", "amount") == "the header has no value column"
