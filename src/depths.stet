@@ -1,5 +1,8 @@
 // Works out the depths at which a new burial fits in a grave, taking its records at their word.
+import time { Date }
 import ./cemetery { Burial, Kind, Listing, Rules }
+
+part proofs/depths
 
 // The undisturbed ground runs from the surface down to `depth`, where it meets either the
 // shallowest burial or the bottom of the grave.
@@ -149,7 +152,7 @@ spec fn Place.is_true_of(
   }
 }
 
-// Whether the places have every depth at which the burial fits, and no other.
+// Whether the places have every depth at which the burial fits, and no other, in order.
 pub spec fn are_places_for(
   places: [Place],
   kind: Kind,
@@ -158,6 +161,9 @@ pub spec fn are_places_for(
   rules: Rules,
 ) -> Bool {
   places.size > 0
+    and (every j in 0..places.size {
+      every i in 0..j { places[i].most < places[j].least }
+    })
     and (every place in places { place.is_true_of(kind, listing, burials, rules) })
     and every depth: Int {
       is_offered(depth, places) == fits_at(depth, kind, listing, burials, rules)
@@ -312,6 +318,19 @@ pub fn space_loss(
   burials: [Burial],
   rules: Rules,
 ) -> SpaceLoss? {
+  claim if are_places_for(places, :ashes, listing, burials, rules) {
+    is_loss_at(result, places, listing, burials, rules)
+  }
+
+  prove every depth: Int {
+    if fits_at(depth, :ashes, listing, burials, rules) {
+      keeps_coffin_space(depth, listing, burials, rules)
+        == fits_above_or_under(depth, listing, burials, rules)
+    }
+  } by {
+    coffin_space_after(depth, listing, burials, rules)
+  }
+
   // Wherever the new urn goes, it would be one more to lift.
   if rules.lift_urns {
     floor = floor_of(listing, burials, rules)
