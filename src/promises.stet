@@ -2,6 +2,7 @@
 // of the terms in which the rules themselves are claimed.
 import time { Date }
 import ./cemetery { Burial, Grave, Kind, Record, Rules }
+import ./depths { Place, has_no_coffin_over, liftable_means_uncovered }
 import ./periods { Years, has_lain }
 import ./records { are_records_of, holds_both_files }
 import ./register {
@@ -94,6 +95,60 @@ pub proof fn every_offered_depth_is_safe(grave: Grave, rules: Rules, date: Date,
                     and urns.has(burial))
               }
           }
+        }
+      }
+    }
+  }
+}
+
+spec fn offers_lifting(verdict: Verdict, place: Place) -> Bool {
+  verdict is :assessed(assessment)
+    and assessment.coffin is :yes(places)
+    and places.has(place)
+    and place.way is :after_lifting(_)
+}
+
+// The urns that are named are all those that have no coffin over them, in the file's order.
+pub proof fn only_uncovered_urns_are_lifted(grave: Grave, rules: Rules, date: Date, place: Place) {
+  require offers_lifting(judge(grave, rules, date), place)
+  claim rules.lift_urns
+  claim place.way is :after_lifting(urns)
+    and urns
+      == grave.burials.filter(urn => urn.kind is :ashes and has_no_coffin_over(urn, grave.burials))
+
+  liftable_means_uncovered(grave.listings[0], grave.burials, rules)
+}
+
+// However shallow the new coffin is laid, the ground over it has a place for each lifted urn.
+pub proof fn lifted_urns_can_go_back(grave: Grave, rules: Rules, date: Date, place: Place) {
+  require offers_lifting(judge(grave, rules, date), place)
+
+  spec levels = (place.least - rules.coffin.height - rules.ashes.cover) / rules.ashes.height
+  claim place.way is :after_lifting(urns) and levels * rules.urns_per_level >= urns.size
+}
+
+// Wherever ashes are offered, the urns that they'd be level with leave them a place.
+pub proof fn no_level_is_overfilled(grave: Grave, rules: Rules, date: Date, depth: Int) {
+  claim if judge(grave, rules, date) is :assessed(assessment)
+      and assessment.ashes is :yes(places)
+      and (any place in places { place.least <= depth <= place.most }) {
+    grave.burials.count(
+      urn => urn.kind is :ashes and (urn.depth - depth).abs() < rules.ashes.height
+    ) < rules.urns_per_level
+  }
+}
+
+// A cemetery that hasn't adopted the rules for urns never has one moved, or put beside another.
+pub proof fn urns_are_left_alone_by_default(grave: Grave, rules: Rules, date: Date) {
+  claim if rules.urns_per_level == 1
+      and not rules.lift_urns
+      and judge(grave, rules, date) is :assessed(assessment) {
+    every answer in [assessment.coffin, assessment.ashes] {
+      match answer {
+        :yes(places) =>
+          places is [place] and place.way is :on_top and place.most == assessment.room.depth
+        :no(obstacles) => every obstacle in obstacles {
+          obstacle is :tenure | :rest | :depth(:plain)
         }
       }
     }

@@ -1,4 +1,4 @@
-// Lemmas for the claim about the last coffin space.
+// Lemmas for the claims about lifting and the last coffin space.
 part of depths
 
 // Ashes that go over every coffin are one more urn to lift, and change nothing else about lifting.
@@ -42,4 +42,29 @@ proof fn coffin_space_after(depth: Int, listing: Listing, burials: [Burial], rul
   }
 
   prove has_depth_for(:coffin, listing, burials + [some_urn], rules) == fits
+}
+
+pub spec fn has_no_coffin_over(urn: Burial, burials: [Burial]) -> Bool {
+  every other in burials { other.kind is :ashes or urn.depth < other.depth }
+}
+
+// In a grave whose records are sound, an urn is wholly above or below each coffin.
+pub proof fn liftable_means_uncovered(listing: Listing, burials: [Burial], rules: Rules) {
+  require every urn in burials {
+    urn.depth <= listing.dug_depth and every other in burials {
+      urn.kind is :coffin
+        or other.kind is :ashes
+        or urn.depth <= other.top(rules)
+        or other.depth <= urn.top(rules)
+    }
+  }
+
+  claim liftable(listing, burials, rules)
+    == burials.filter(urn => urn.kind is :ashes and has_no_coffin_over(urn, burials))
+
+  filter_same(
+    burials,
+    urn => urn.kind is :ashes and is_over_coffins(urn.top(rules) + 1, listing, burials, rules),
+    urn => urn.kind is :ashes and has_no_coffin_over(urn, burials),
+  )
 }
