@@ -1,6 +1,6 @@
 #!/bin/sh
 # Runs the built program on a very large cemetery, on one with many misspelled graves, and on one
-# very crowded grave.
+# very crowded grave, first as it lies and then with its urns sharing a level and being lifted.
 set -eu
 
 cat > rules.csv <<END
@@ -48,3 +48,9 @@ awk 'BEGIN {
   }
 }'
 expect_totals '2 graves (coffin or ashes: 0, coffin only: 0, ashes only: 1, neither: 0, needs review: 1)'
+
+printf 'urns_per_level,100001\nlift_urns,yes\n' >> rules.csv
+expect_totals '2 graves (coffin or ashes: 1, coffin only: 0, ashes only: 0, neither: 0, needs review: 1)'
+grep -qFx '  Coffin  yes, at a depth of 150 to 300 cm, after lifting 100,000 urns' out
+grep -qFx '  Ashes   yes, at a depth of 75 to 90 cm, or at 120 cm beside 100,000 urns' out
+[ "$(grep -c '^  Lift    ' out)" = 100000 ]
