@@ -22,6 +22,7 @@ Add `--grave A2 --grave B1` to report on just those graves:
       Rest    not over until 2035-04-20, for the coffin of 2015-04-20
       Depth   180 cm free of 240 cm dug, above the coffin of 2015-04-20 at 240 cm (burials line 3)
       Count   1 burial, and both files agree
+      Space   ashes shallower than 180 cm would leave no room for a coffin
 
     B1: NEEDS REVIEW
       - deeper than the dug depth of 180 cm: the coffin of 1979-02-15 at 210 cm (burials line 7)
@@ -41,7 +42,7 @@ coffin or urn.
 |-|-|
 | graves | `grave`, `dug_depth_cm`, `tenure_start`, `tenure_end` (its last day, or `perpetual`), and optionally `burial_count` |
 | burials | `grave`, `kind` (`coffin` or `ashes`), `date`, `depth_cm` |
-| rules | `rule`, `value`, with one row for each rule below, though `opened_on` may be left out |
+| rules | `rule`, `value`, with one row for each rule below, though the optional ones may be left out |
 
 If the register says how many burials each grave holds, put that in `burial_count`. Without it, a
 burial that was left out of the burials file can't be noticed, and each answer says that the count
@@ -53,12 +54,15 @@ wasn't checked.
 | `coffin_cover_cm`, `ashes_cover_cm` | The soil required between the surface and the top of a new burial |
 | `rest_years` | How long a coffin must lie undisturbed |
 | `ashes_during_rest` | `yes` if ashes may be added during a rest, or `no` |
+| `urns_per_level` | Optional: how many urns may share a level, 1 or more. It's 1 if left out |
+| `lift_urns` | Optional: `yes` if urns may be lifted for a coffin and put back, or `no`. It's `no` if left out |
 | `opened_on` | Optional: the date on which the cemetery opened. The report's heading repeats it |
 
 `opened_on` catches a burial that's typed as `0025-06-01`, or exported as `1899-12-30`. The day itself
 is sound, and tenure dates and the proposed date aren't judged by it. Without it no date is too early,
 so such a coffin counts as long rested. Even with it, a wrong year after the opening can't be noticed.
-If the rule is blank, isn't a date or is given twice, the rules file is refused.
+
+If an optional rule is blank, invalid or given twice, the rules file is refused.
 
 ## How a grave is decided
 A grave can take a burial when all three of these hold:
@@ -66,21 +70,48 @@ A grave can take a burial when all three of these hold:
 - **The rest** is over, which it is on the anniversary of the latest coffin. From 29 February, that's
   1 March in a year that has none. Ashes never restart the rest, and skip this test if the rules say so.
 - **Enough depth** remains: the burial and its soil fit above the shallowest coffin or ashes, or above
-  the bottom of an empty grave.
+  the bottom of an empty grave. Or else it fits beside urns or under lifted ones, as below.
+
+**Side by side.** If the shallowest burial is an urn, its depth is the top level. Every urn that
+overlaps it, and doesn't merely touch, is on that level too. New ashes may also go at exactly that
+depth, if the level holds fewer than `urns_per_level` and they'd have their soil. A level that's over
+the limit is full, and isn't sent for review.
+
+    Ashes   yes, at a depth of 75 to 90 cm, or at 120 cm beside 1 urn
+
+**Lifting.** With `lift_urns` set to `yes`, a coffin that doesn't fit as things lie may go under the
+urns. All those above the shallowest coffin are lifted, or all of them if there's no coffin. The new
+coffin may go down to that coffin's top, or else the dug depth. The urns have to fit back above it, in
+as few levels as the limit allows, and under the soil for ashes. The entry names each one, and its
+Depth line still describes the grave as it lies.
+
+    Coffin  yes, at a depth of 150 to 180 cm, after lifting 1 urn
+    Lift    the ashes of 2000-05-01 at 75 cm (burials line 3)
+
+**After a lifting, record each urn's new depth** in its row of the burials file, and leave its date as
+it is. An old depth that overlaps the new coffin sends the grave for review. Any other can't be
+noticed, so a later answer could offer the ground where the urn now lies.
+
+**The last coffin space.** If ashes are approved in a grave that has depth for a coffin, even during a
+rest, a Space line warns when some offered depth would take that away. It gives the shallowest offered
+depth that keeps the room, or says that none does. Room includes lifting where it's allowed, with the
+new urn counted.
 
 A grave goes for review when:
 - one of its cells is blank or unreadable, or it isn't in the graves file exactly once
 - its tenure ends before it starts, or its `burial_count` doesn't match the burials file
 - a burial is below the dug depth, partly above ground, or dated after the proposed date or the tenure
 - a burial is dated before `opened_on`, if the rules give it
-- a coffin and another burial overlap, or the later of the two is the deeper
+- a coffin and another burial overlap, or the later of the two is the deeper. But with `lift_urns` set
+  to `yes`, a coffin may be wholly beneath an earlier urn
 - it's listed, and an unlisted grave (one that only the burials file has) has a name like its own
 
 To compare two names, the leading zeros come off each run of the digits 0 to 9 (a run of only zeros
 keeps one), then all but letters and digits is dropped, and case is ignored. So `A 1` and `a-01` are
 like `A1`, and `A10` and `É1` are not. No burial is moved, and listed graves that are only like each
 other, such as `1-11` and `11-1`, are decided separately. Any other misspelling, such as `ditto`, gets
-only the warning about unlisted graves, so the grave that was meant can still be approved.
+only the warning about unlisted graves, so the grave that was meant can still be approved. The
+same goes for a slip in front of a zero inside a number: `A1 05` is like `A15`, and not like `A105`.
 
 No report is printed if a required rule or column is missing, a row has the wrong number of cells, or
 a row names no grave, since such a row could belong to any of them. Nor is one printed if stray quote
@@ -114,8 +145,19 @@ These are proved for any files, rules and date, in any run that produces a repor
 **Answers**
 - Any other grave is approved for a coffin, or for ashes, exactly when the three tests pass, and a
   refusal names each test that failed and no other.
-- Every depth in the range that's offered is within the dug depth, above all earlier remains, and
-  leaves room for the required soil. No usable depth is left out of the range.
+- Every depth that's offered is within the dug depth, above every coffin, and leaves room for the
+  required soil. It's above every urn too, except those that it's level with or that are to be lifted.
+  No depth that the rules allow is left out.
+- Ashes are never offered a depth at which the urns that they'd overlap already reach the limit, and
+  the count of urns beside them is right.
+- Urns are lifted only if the rules allow it, and a coffin doesn't fit otherwise. Those that are listed
+  are just the ones with no coffin over them, in the burials' order. At any offered depth, they have
+  room to go back under their soil without overfilling a level.
+- A refusal for depth adds that the top level is full, or that lifting won't make room, exactly when
+  that's so and the rules allow sharing or lifting.
+- The Space warning is there exactly when ashes are approved, and at some offered depth they'd take
+  the last room for a coffin. It's right about which offered depths keep the room.
+- Without the two rules for urns, an approval is one range above everyone, and nothing is lifted.
 - The day that's given for the end of a rest is the first on which every coffin has rested. The
   coffin, the tenure dates and the shallowest burial that are quoted are the right ones.
 - When a coffin is approved, every coffin that the burials file has for that grave has lain at least
