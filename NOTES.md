@@ -1,10 +1,14 @@
 # Notes
 
 ## Open questions
-None.
+- What should an entry say if the tenure is current, but will end before the rest is over? The rest is
+  then the only reason given, so the ticket for the Later line asks for one. But it would promise a day
+  on which nobody holds the right to bury, against rule 1, so there's no line. Would you like other
+  words there, such as that the tenure has to be renewed first?
 
 ## Rules that must always hold
 1. No family is promised space unless someone holds the right to bury there on the proposed date.
+   For a Later line, that goes for the day that it gives too.
 2. No coffin is approved while any coffin in the grave is still resting. Ashes never restart a rest.
 3. An approved burial fits: it's within the dug depth, and has the required soil over it. It's above
    everyone already there, except the urns that it stands beside or that are lifted for it.
@@ -16,6 +20,8 @@ None.
 9. No coffin is ever moved or dug past.
 10. An urn is moved only if the entry names it, and it has room to go back under its soil.
 11. No approval overfills a level.
+12. A Later line never gives a day on which a coffin in the grave is still resting.
+13. A grave that goes for review has no Later line.
 
 ## Other rules
 - Ashes stand in a new burial's way, even after the rest, unless `urns_per_level` lets more ashes go
@@ -25,6 +31,7 @@ None.
 - Urns are lifted only for a coffin, and all together: never just those that are in its way.
 - A refusal says that the top level is full even if more ashes there would lack their soil too.
 - A Space line looks only at depth, so it's given even if the tenure will end before the rest does.
+- A Later line is given even if its day is the tenure's last, and doesn't say when the tenure ends.
 - A count of urns has commas from 1,000 up, as the report's other counts do.
 - Soil is required only above the new burial, so ashes may lie in the soil that covers a coffin.
 - A grave with no burial rows is empty, and the report says so. `burial_count` is optional.
