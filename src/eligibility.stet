@@ -5,7 +5,7 @@ import ./depths {
   Fit, Place, Room, Shortage, SpaceLoss, are_places_for, fit_ashes, fit_coffin, has_depth_for,
   is_loss_at, room_in, shortage_for, space_loss,
 }
-import ./periods { TenureStatus, has_lain, rest_over_from }
+import ./periods { Tenure, TenureStatus, has_lain, rest_over_from }
 
 // `buried` is the date of the latest coffin.
 pub type Rest =
@@ -17,6 +17,9 @@ pub type Obstacle = tenure | rest | depth(Shortage)
 
 pub type Answer = yes(List<Place>) | no(List<Obstacle>)
 
+// The kinds that are refused only for the rest, and the first day on which they can be buried.
+pub data Later { kinds: List<Kind>, from: Date }
+
 pub data Assessment {
   listing: Listing,
   tenure: TenureStatus,
@@ -24,6 +27,7 @@ pub data Assessment {
   room: Room,
   coffin: Answer,
   ashes: Answer,
+  later: Later?,
   space_loss: SpaceLoss?,
 }
 
@@ -107,6 +111,18 @@ fn answer_for(
   :no(obstacles)
 }
 
+fn after_rest(rest: Rest, tenure: Tenure, coffin: Answer, ashes: Answer) -> Later? {
+  :running(_, some(from)) = rest else return none
+
+  // The answers only say that the tenure is current now, and it may end before the rest does.
+  if tenure.status(from) is not :current { return none }
+
+  var kinds = List<Kind>()
+  if coffin is :no([:rest]) { kinds.push(:coffin) }
+  if ashes is :no([:rest]) { kinds.push(:ashes) }
+  if kinds.is_empty() { none } else { Later { kinds, from } }
+}
+
 pub fn assess(listing: Listing, burials: [Burial], rules: Rules, date: Date) -> Assessment {
   claim every kind: Kind {
     (result.answer(kind) is :yes(_)) == can_take(kind, listing, burials, rules, date)
@@ -155,5 +171,6 @@ pub fn assess(listing: Listing, burials: [Burial], rules: Rules, date: Date) -> 
   }
 
   coffin = answer_for(:coffin, tenure, rest, coffin_fit, rules)
-  Assessment { listing, tenure, rest, room, coffin, ashes, space_loss: loss }
+  later = after_rest(rest, listing.tenure, coffin, ashes)
+  Assessment { listing, tenure, rest, room, coffin, ashes, later, space_loss: loss }
 }

@@ -150,6 +150,28 @@ test "a coffin space that lifting gives is kept only if the new urn can go back 
   expect loss_in(240, crowd, lifting_rules) == :shallower_than(180)
 }
 
+fn later_in(dug_depth: Depth, burials: [Burial], rules: Rules = usual_rules) -> Later? {
+  assess(dug_to(dug_depth), burials, rules, day("2027-03-01")).later
+}
+
+test "the later day is for each kind that only the rest holds back" {
+  waiting = Rules { ..usual_rules, ashes_during_rest: false }
+  from = day("2035-04-20")
+  expect later_in(300, [coffin("2015-04-20", 210)]) == Later { kinds: [:coffin], from }
+  expect later_in(300, [coffin("2015-04-20", 209)]) is none
+  expect later_in(300, [coffin("2015-04-20", 210)], waiting)
+    == Later { kinds: [:coffin, :ashes], from }
+  expect later_in(300, [coffin("2015-04-20", 209)], waiting) == Later { kinds: [:ashes], from }
+  expect later_in(300, [coffin("2015-04-20", 134)], waiting) is none
+  expect later_in(300, [coffin("2007-03-01", 210)], waiting) is none
+}
+
+test "the later day may be the tenure's last, but not after it" {
+  rules = Rules { ..usual_rules, rest_years: 40, ashes_during_rest: each(true, false) }
+  expect later_in(300, [coffin("2019-12-31", 300)], rules)?.from == day("2059-12-31")
+  expect later_in(300, [coffin("2020-01-01", 300)], rules) is none
+}
+
 test "the largest numbers don't overflow" {
   most = Int.max_value()
   rules = Rules { ..usual_rules, coffin: Space { height: most, cover: most }, rest_years: most }

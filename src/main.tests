@@ -36,6 +36,7 @@ test "the report has the rules, an entry for each grave, and totals" with scenar
         Rest    not over until 2035-04-20, for the coffin of 2015-04-20
         Depth   180 cm free of 240 cm dug, above the coffin of 2015-04-20 at 240 cm (burials line 2)
         Count   not checked, as the graves file has no burial_count column
+        Later   a coffin can be promised from 2035-04-20
         Space   ashes shallower than 180 cm would leave no room for a coffin
 
       A2: NEEDS REVIEW
@@ -332,6 +333,7 @@ test "approved ashes say where they'd take the last coffin space" with scenarios
         Rest    not over until 2035-04-20, for the coffin of 2015-04-20
         Depth   180 cm free of 240 cm dug, above the coffin of 2015-04-20 at 240 cm (burials line 2)
         Count   not checked, as the graves file has no burial_count column
+        Later   a coffin can be promised from 2035-04-20
         Space   ashes shallower than 180 cm would leave no room for a coffin
 
       E2: COFFIN OR ASHES
@@ -655,6 +657,7 @@ test "lifted urns go back in shared levels, and tenure and the rest still apply"
         Rest    not over until 2035-04-20, for the coffin of 2015-04-20
         Depth   45 cm free of 240 cm dug, above the ashes of 2020-05-01 at 75 cm (burials line 7)
         Count   not checked, as the graves file has no burial_count column
+        Later   a coffin or ashes can be promised from 2035-04-20
 
       C3: NEITHER
         Coffin  no: the tenure isn't current
@@ -842,7 +845,7 @@ test "the made-up cemeteries bring up everything that a report can say" with sce
       grave "Plot |grave "plot-0|grave "P.lot|grave "Plot\u{200b}|grave "Plot1/0
       Space   ashes shallower|Space   these ashes|may share a level|cm beside 1 urn|cm beside 2 urns
       , or at |the top level is full|Urns may be lifted|after lifting 1 urn|after lifting 2 urns
-      won't make room|Lift    the ashes
+      won't make room|Lift    the ashes|Later   a coffin can|Later   ashes can|Later   a coffin or
       """
     expect phrases.replace("\n", "|").split('|').filter(phrase => reports.count(phrase) < 3) == []
   })

@@ -141,19 +141,20 @@ fn problems(listings: [FileRow], burials: [FileRow], cemetery: Cemetery) -> List
   ["it isn't in the graves file, but is on burials {line_numbers(burials)}"]
 }
 
-// Returns whether the rest is over, and the words for it.
-fn rest(pasts: [Past], years: Int, date: Str) -> (Bool, Text) {
+// Returns whether the rest is over, the words for it, and any first day on which it's over.
+fn rest(pasts: [Past], years: Int, date: Str) -> (Bool, Text, Text?) {
   latest = pasts.filter(past => past.is_coffin).map(past => past.date).max()
-    else return (true, "none, as no coffin is on record")
+    else return (true, "none, as no coffin is on record", none)
   whose = "for the coffin of {latest}"
   year = number_in(latest[..4]) + years
   if year > 9999 {
-    return (false, "not over until after the year 9999, {whose}")
+    return (false, "not over until after the year 9999, {whose}", none)
   }
 
   anniversary = "{year}{latest[4..]}"
   first = if is_date(anniversary) { anniversary } else { "{year}-03-01" }
-  (first <= date, "{if first <= date { "over since" } else { "not over until" }} {first}, {whose}")
+  state = if first <= date { "over since" } else { "not over until" }
+  (first <= date, "{state} {first}, {whose}", first)
 }
 
 // The depths at which a burial fits, the words for each place, and the words for there being none.
@@ -231,6 +232,20 @@ fn answer(is_held: Bool, has_rested: Bool, offer: Offer) -> Text {
   "yes, at a depth of {offer.places.join(", or at ")}"
 }
 
+// Goes by the words of the two answers. `end` is the tenure's last day.
+fn later_lines(coffin: Str, ashes: Str, rest_over: Text?, end: Str) -> List<Text> {
+  first = rest_over else return []
+  if first > end { return [] }
+
+  waiting = "no: the rest isn't over"
+  match (coffin == waiting, ashes == waiting) {
+    (true, true) => ["Later   a coffin or ashes can be promised from {first}"]
+    (true, false) => ["Later   a coffin can be promised from {first}"]
+    (false, true) => ["Later   ashes can be promised from {first}"]
+    (false, false) => []
+  }
+}
+
 fn has_coffin_space(dug: Int, pasts: [Past], rules: LocalRules) -> Bool {
   least = rules.coffin_height + rules.coffin_cover
   if least <= dug and pasts.all(past => least <= past.top) { return true }
@@ -288,7 +303,7 @@ fn assessment(listing: FileRow, pasts: [Past], rules: LocalRules, date: Str) -> 
   }
 
   is_held = start <= date <= end
-  (has_rested, rest_words) = rest(pasts, rules.rest_years, date)
+  (has_rested, rest_words, rest_over) = rest(pasts, rules.rest_years, date)
   for_coffin = coffin_offer(free, dug, pasts, rules)
   coffin = answer(is_held, has_rested, for_coffin)
   lifted: List<Past> = if coffin.starts_with("yes") { for_coffin.lifted } else { [] }
@@ -307,6 +322,7 @@ fn assessment(listing: FileRow, pasts: [Past], rules: LocalRules, date: Str) -> 
       "Depth   {free} cm free of {dug} cm dug, {below}",
       "Count   {count}",
     ]
+      + later_lines(coffin, ashes, rest_over, end)
       + lifted.map(urn => "Lift    {urn.words}")
       + space_lines(offered, dug, pasts, rules),
   )

@@ -1,7 +1,7 @@
 // Words the reasons for a verdict, as lines for a clerk to read.
-import ./cemetery { BadCell, Burial, Listing, Rules }
+import ./cemetery { BadCell, Burial, Kind, Listing, Rules }
 import ./depths { Place, Shortage, SpaceLoss, least_depth }
-import ./eligibility { Answer, Assessment, Obstacle, Rest }
+import ./eligibility { Answer, Assessment, Later, Obstacle, Rest }
 import ./review { Problem, Verdict }
 
 fn burial_text(burial: Burial) -> Text {
@@ -109,6 +109,15 @@ fn answer_text(answer: Answer, least: i128) -> Text {
   }
 }
 
+table kind_text(kind: Kind) -> Str {
+  :coffin => "a coffin"
+  :ashes  => "ashes"
+}
+
+fn later_text(later: Later) -> Text {
+  "{later.kinds.map(kind_text).join(" or ")} can be promised from {later.from}"
+}
+
 fn space_text(loss: SpaceLoss) -> Text {
   match loss {
     :shallower_than(depth) => "ashes shallower than {depth} cm would leave no room for a coffin"
@@ -125,6 +134,7 @@ fn assessment_lines(assessment: Assessment, rules: Rules) -> List<Text> {
     "Depth   {depth_text(assessment)}",
     "Count   {count_text(assessment.listing)}",
   ]
+  if assessment.later is some(later) { details.push("Later   {later_text(later)}") }
   if assessment.coffin is :yes(places) {
     for place in places {
       :after_lifting(urns) = place.way else continue
