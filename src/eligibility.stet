@@ -35,6 +35,10 @@ pub spec fn Assessment.answer(self, kind: Kind) -> Answer {
   if kind is :coffin { @coffin } else { @ashes }
 }
 
+pub spec fn Assessment.promises(self, kind: Kind, day: Date) -> Bool {
+  @later is some(later) and later.kinds.has(kind) and later.from == day
+}
+
 pub spec fn has_rested(burials: [Burial], rules: Rules, date: Date) -> Bool {
   every burial in burials {
     burial.kind is :ashes or has_lain(burial.date, rules.rest_years, date)
@@ -146,6 +150,19 @@ pub fn assess(listing: Listing, burials: [Burial], rules: Rules, date: Date) -> 
         }
     }
   }
+
+  // A kind that's refused only for the rest is promised the day that it's over, if the tenure
+  // lasts.
+  claim every kind: Kind {
+    every day: Date {
+      result.promises(kind, day)
+        == (result.answer(kind) is :no([:rest])
+          and is_first_day_after_rest(day, burials, rules)
+          and listing.tenure.covers(day))
+    }
+  }
+
+  claim if result.later is some(later) { later.kinds is [_] | [:coffin, :ashes] }
 
   // Approved ashes come with a warning exactly where they'd take the last room for a coffin.
   claim if result.ashes is :yes(places) and has_depth_for(:coffin, listing, burials, rules) {

@@ -164,6 +164,52 @@ pub proof fn the_wait_ends_on_the_day_given(grave: Grave, rules: Rules, asked: D
   }
 }
 
+spec fn offers(verdict: Verdict, kind: Kind) -> Bool {
+  if kind is :coffin { offers_coffin(verdict) } else { offers_ashes(verdict) }
+}
+
+spec fn promises_later(verdict: Verdict, kind: Kind, day: Date) -> Bool {
+  verdict is :assessed(assessment) and assessment.promises(kind, day)
+}
+
+// A family that comes back on the day that it was promised isn't turned away.
+pub proof fn a_promised_day_is_kept(
+  grave: Grave,
+  rules: Rules,
+  asked: Date,
+  kind: Kind,
+  day: Date,
+) {
+  require promises_later(judge(grave, rules, asked), kind, day)
+  claim asked < day and offers(judge(grave, rules, day), kind)
+}
+
+// Whether it's for a coffin or for ashes, the day is within the tenure and after every rest.
+pub proof fn a_promised_day_wrongs_nobody(grave: Grave, rules: Rules, asked: Date) {
+  claim if judge(grave, rules, asked) is :assessed(assessment) and assessment.later is some(later) {
+    (every listing in grave.listings {
+      later.from >= listing.tenure.start
+        and if listing.tenure.end is :last_day(last) { later.from <= last }
+    })
+      and every burial in grave.burials {
+        if burial.kind is :coffin {
+          time.days_between(burial.date, later.from) >= 365 * rules.rest_years
+        }
+      }
+  }
+
+  if judge(grave, rules, asked) is :assessed(assessment) and assessment.later is some(later) {
+    prove assessment.promises(later.kinds[0], later.from)
+    prove every burial in grave.burials {
+      if has_lain(burial.date, rules.rest_years, later.from) {
+        time.days_between(burial.date, later.from) >= 365 * rules.rest_years
+      }
+    } by {
+      a_year_has_365_days(burial.date, rules.rest_years, later.from)
+    }
+  }
+}
+
 // The report says "no burial is on record" when nothing is named below the free ground.
 pub proof fn a_used_grave_is_never_called_empty(grave: Grave, rules: Rules, date: Date) {
   claim if judge(grave, rules, date) is :assessed(assessment) {
