@@ -28,6 +28,7 @@ awk 'BEGIN {
   }
 }'
 expect_totals '500,000 graves (coffin or ashes: 125,000, coffin only: 0, ashes only: 125,000, neither: 125,000, needs review: 125,000)'
+[ "$(grep -cFx '  Later   a coffin can be promised from 2035-01-01' out)" = 125000 ]
 
 awk 'BEGIN {
   print "grave,dug_depth_cm,tenure_start,tenure_end" > "graves.csv"
