@@ -22,6 +22,7 @@ Add `--grave A2 --grave B1` to report on just those graves:
       Rest    not over until 2035-04-20, for the coffin of 2015-04-20
       Depth   180 cm free of 240 cm dug, above the coffin of 2015-04-20 at 240 cm (burials line 3)
       Count   1 burial, and both files agree
+      Later   a coffin can be promised from 2035-04-20
       Space   ashes shallower than 180 cm would leave no room for a coffin
 
     B1: NEEDS REVIEW
@@ -97,6 +98,18 @@ rest, a Space line warns when some offered depth would take that away. It gives 
 depth that keeps the room, or says that none does. Room includes lifting where it's allowed, with the
 new urn counted.
 
+**After the rest.** If the rest is the only reason for refusing a coffin, ashes or both, a Later line
+names them and gives the first day on which the rest is over. There's no line if that's after the year
+9999, or **if the tenure will have ended by then**, since nobody would hold the right to bury. For a
+burial after that day, check the tenure's last day too. The rest of the entry, and the totals, still
+answer for the proposed date.
+
+    Later   a coffin or ashes can be promised from 2035-04-20
+
+The line assumes that nobody else is buried there in the meantime, not even ashes that the same entry
+approves. It gives no depths and brings no Lift lines, even if the coffin would need urns lifted. To
+get those, run the report with `--date` set to the day of the burial.
+
 A grave goes for review when:
 - one of its cells is blank or unreadable, or it isn't in the graves file exactly once
 - its tenure ends before it starts, or its `burial_count` doesn't match the burials file
@@ -160,6 +173,10 @@ These are proved for any files, rules and date, in any run that produces a repor
 - Without the two rules for urns, an approval is one range above everyone, and nothing is lifted.
 - The day that's given for the end of a rest is the first on which every coffin has rested. The
   coffin, the tenure dates and the shallowest burial that are quoted are the right ones.
+- A later day is promised for a coffin, or for ashes, exactly when the rest is the only reason for
+  refusing it, and the first day on which every coffin has rested is within the tenure. That's the day
+  that's given, and by then each coffin has lain at least 365 days for each year of the rest.
+- With the same records and rules, the report for a promised day approves each kind that was promised.
 - When a coffin is approved, every coffin that the burials file has for that grave has lain at least
   365 days for each year of the rest.
 
@@ -175,7 +192,7 @@ an entry, before those are put into words. They don't say that any file is accep
 - reading the rules file and the command line, printing, and the exit codes
 - that a row's line number is where it starts in the file, and that all of its unreadable cells are listed
 - the wording and order of the report, including its headings, the names in the warning and the counts,
-  and that a review names each unlisted grave only once
+  that a review names each unlisted grave only once, and that it prints no Later line
 
 One test makes up hundreds of cemeteries, with varied rules, dates and mistakes, and compares every
 line that the command prints, with and without `--grave`, with an independent model's. Another
