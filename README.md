@@ -133,69 +133,60 @@ row that they join was also typed without its last cells, a row can be lost, whi
 `burial_count` would show. NOTES.md has the finer rules.
 
 ## What's proved, and what's tested
-These are proved for any files, rules and date, in any run that produces a report.
+The proofs cover the way from the rows of the graves and burials files to the facts in each entry, for
+any rows, rules and date. The steps before and after that are only tested, so **everything that's
+called proved below relies on these:**
+- **Reading the rules file and the command line,** including the defaults for rules that are left out.
+- **Splitting a file into rows,** numbering its lines, and accepting or refusing it. The proofs take a
+  row or a date to be what Stet's libraries say it is, so they don't cover a row that stray quote marks
+  have hidden.
+- **Comparing names:** which are the same grave, and which are alike. To the proofs, a burial under a
+  name that doesn't match is another grave's. REVIEWS.md has names for which that goes wrong.
+- **Writing the report:** its words, order and totals, that each fact is printed (the Later, Lift and
+  Space lines too), and the exit codes.
 
-**From the files to the report**
-- Every row of the graves and burials files that isn't blank reaches the grave that it names, once,
-  and no other grave. It's read as written, or else it leaves at least one cell marked as unreadable,
-  and each such cell really is.
+**Proved of the records**
+- Every row that isn't blank reaches the grave that it names, once, and no other grave. It's read as
+  written, or else at least one of its cells is marked as unreadable, and each such cell really is.
 - The full report has one entry for each grave that either file names, and no others. `--grave` gives
-  one for each grave asked for, and it's the entry that the full report has. The totals are made from
-  the outcomes of those entries.
-- The warning is there exactly when some grave is only in the burials file.
+  the same entry for each grave that's asked for.
+- The report warns of unlisted graves exactly when there are some.
 
-**Reviews**
-- A grave goes for review, with at least one reason and no approval, exactly when its records have one
-  of the faults above.
-- Each reason is true of the grave, and carries the dates, depths and line numbers of the rows at fault.
-- Once a grave is listed exactly once and its cells can be read, every contradiction is listed, except
+**Proved of reviews**
+- A grave goes for review exactly when it has one of the faults listed above. It's then given at least
+  one reason, and no approval or later day.
+- Each reason is true of the grave, and has the dates and depths of the rows at fault.
+- Once a grave is listed exactly once and its cells can be read, every contradiction is given, except
   that some overlaps and out-of-order burials may be left out.
-- A listed grave's review names every unlisted grave that's like it, with its first line, and no other.
-  So no grave is approved while one like it is unlisted, with `--grave` too, and even if the unlisted
-  grave's rows can't be read. Which names are alike is only tested.
-- No grave is approved that has a burial dated before `opened_on`. Reading that rule is only tested.
+- A listed grave's review names every unlisted grave that's like it, and no other, even if the unlisted
+  grave's rows can't be read. That each is named only once is only tested, and so is that all of a
+  row's unreadable cells are given.
 
-**Answers**
-- Any other grave is approved for a coffin, or for ashes, exactly when the three tests pass, and a
-  refusal names each test that failed and no other.
+**Proved of the answers for all other graves**
+- A coffin, or ashes, is approved exactly when it passes the tests of tenure, rest and depth. A refusal
+  names each test that failed, and no other.
+- No coffin is approved while any coffin that the burials file has for that grave is still resting.
 - Every depth that's offered is within the dug depth, above every coffin, and leaves room for the
-  required soil. It's above every urn too, except those that it's level with or that are to be lifted.
+  required soil. It's above every urn too, except those that it's beside or that are to be lifted.
   No depth that the rules allow is left out.
-- Ashes are never offered a depth at which the urns that they'd overlap already reach the limit, and
-  the count of urns beside them is right.
-- Urns are lifted only if the rules allow it, and a coffin doesn't fit otherwise. Those that are listed
-  are just the ones with no coffin over them, in the burials' order. At any offered depth, they have
-  room to go back under their soil without overfilling a level.
+- Ashes are never offered a place on a full level, and the count of urns beside them is right.
+- Urns are lifted only if the rules allow it, and a coffin doesn't fit otherwise. They're just the ones
+  with no coffin over them. At any offered depth for the coffin, they have room to go back under their
+  soil without overfilling a level.
+- Without the two rules for urns, an approval is one range of depths above all earlier burials, and
+  nothing is lifted.
 - A refusal for depth adds that the top level is full, or that lifting won't make room, exactly when
   that's so and the rules allow sharing or lifting.
-- The Space warning is there exactly when ashes are approved, and at some offered depth they'd take
-  the last room for a coffin. It's right about which offered depths keep the room.
-- Without the two rules for urns, an approval is one range above everyone, and nothing is lifted.
-- The day that's given for the end of a rest is the first on which every coffin has rested. The
-  coffin, the tenure dates and the shallowest burial that are quoted are the right ones.
-- A later day is promised for a coffin, or for ashes, exactly when the rest is the only reason for
-  refusing it, and the first day on which every coffin has rested is within the tenure. That's the day
-  that's given, and by then each coffin has lain at least 365 days for each year of the rest.
-- With the same records and rules, the report for a promised day approves each kind that was promised.
-- When a coffin is approved, every coffin that the burials file has for that grave has lain at least
-  365 days for each year of the rest.
+- Approved ashes have a Space warning exactly when, at some offered depth, they'd take the last room for
+  a coffin. It's right about which offered depths keep the room.
+- The day that's given for the end of a rest is the first on which every coffin has rested. The latest
+  coffin, the tenure dates and the shallowest burial that an entry quotes are the right ones.
+- That day is promised for a coffin, or for ashes, exactly when the rest is the only reason for refusing
+  it and the tenure covers the day. With the same records and rules, the report for that day approves
+  what was promised.
 
-**Where the proofs stop.** They take a row to be what Stet's CSV library says it is, so they don't
-cover a line that stray quote marks have made part of another row. They trust Stet's libraries to
-read a date and to say which names match, so a burial under a misspelled name counts as another
-grave's. They take the comparison that finds like names as given. They end at the facts that go into
-an entry, before those are put into words. They don't say that any file is accepted.
-
-**Only tested**
-- which files are accepted or refused, including those where quote marks hide a row
-- that graves' names match whatever their case, and which names are alike
-- reading the rules file and the command line, printing, and the exit codes
-- that a row's line number is where it starts in the file, and that all of its unreadable cells are listed
-- the wording and order of the report, including its headings, the names in the warning and the counts,
-  that a review names each unlisted grave only once, and that it prints no Later line
-
-One test makes up hundreds of cemeteries, with varied rules, dates and mistakes, and compares every
-line that the command prints, with and without `--grave`, with an independent model's. Another
-compares the headings of some 19,000 small graves with a second model's, and a script runs 500,000
-graves with a million burials. Arithmetic and indexes are checked at run time where they aren't proved
-safe.
+**The tests.** One test makes up hundreds of cemeteries, with varied rules, dates and mistakes, and
+compares every line that the command prints, with and without `--grave`, with an independent model's.
+Another compares the headings of some 19,000 small graves with a second model's, and a script runs
+500,000 graves with a million burials. Arithmetic and indexes are checked at run time where they
+aren't proved safe.
