@@ -61,3 +61,72 @@ an owner could have wanted it.
   empty, doubled or cut inside a depth, pipes for files, the report as input, and a full disk.
 - 500,000 graves with a million burials take about 3 s. One grave with 50,000 urns and then 50,000
   coffins takes 14 s, against 0.6 s for 10,000 of each, but no real grave is like that.
+
+## 2027-01-06, a second review, of commit 6624b24
+The code is as it was for the review above, so that review's bug and questions stand. One more bug was
+found. Cases use the same rules, date and graves as above, unless they say otherwise.
+
+### Bug: stray quote marks can join two complete rows, and a resting coffin is lost
+It takes a cell that runs over two lines, and two stray quote marks, so it's rare. Here A1's
+inscription lacks its closing quote mark, and A2's is a ditto. graves.csv and burials.csv:
+
+    grave,dug_depth_cm,tenure_start,tenure_end,burial_count
+    A1,240,1950-01-01,perpetual,1
+    A2,240,1950-01-01,perpetual,1
+
+    grave,inscription,kind,date,depth_cm
+    A1,"In memory
+    of Ann,coffin,2026-01-01,240
+    A2,",coffin,1990-01-01,240
+
+- **The right answer** is to refuse the file with exit code 2, as happens if the inscription is on one
+  line. README.md says that just one case can be missed, in which a row "was also typed without its last
+  cells", and that's the limit that the owner accepted. Both of these rows have all five cells. The
+  finer test in NOTES.md does let this file through, so the two pages disagree.
+- **The program** exits with 0, and says `A1: COFFIN OR ASHES`, `over since 2010-01-01, for the coffin of
+  1990-01-01` and `1 burial, and both files agree`. A1 has been given A2's coffin in place of its own,
+  which was buried 14 months before. **So `burial_count` doesn't protect A1.** Only A2 goes for review,
+  and `--grave A1` shows no sign of trouble. Without the count, A2 is approved too, as empty.
+- The two-line cell may be a sound one in another column. Without `burial_count`, this has A2 approved
+  for a coffin as empty. It's refused if the address is on one line.
+
+      grave,address,kind,date,depth_cm,notes
+      A1,"1 High St
+      Elton",coffin,1990-01-01,240,"
+      A2,2 Low St,coffin,2026-01-01,240,slab 6"
+
+### For the owner to decide
+Each was tried, and none is counted as a bug. The numbers go on from the list above.
+
+9. **No depth is too great.** A grave typed in millimetres, 2400 deep with a coffin of 1990 at 1500, is
+   too full for another. But it's approved for one at `150 to 1440 cm`. Should there be a greatest depth?
+10. **A slip in the proposed year gives an approval.** `--date 2072-03-01` approves a coffin over one of
+    2026, and `--date 2026-03-01` approves a grave whose tenure ended on 2026-06-30. The report shows
+    the date, but doesn't say that it's past or decades away, as today's date plays no part.
+11. **A file that's cut inside its last cell can change its meaning.** If the rules end with
+    `rest_years,20`, cut to `rest_years,2`, a coffin is approved over one of 2020, and the heading says
+    2 years. If `grave` is the last column, `A12` cut to `A1` has A12 approved as empty, with no warning.
+12. **A burials file that has only its header** has every grave approved as empty, with no warning. An
+    export that failed could look like that. It's the worst case of item 2.
+13. **A burial under two graves' names approves both.** With a coffin of 2026 under `"A1, A2"`, both are
+    approved as empty. The warning says `unlisted graves: A1, A2`, which reads as two graves that are
+    plainly listed, so a clerk may dismiss it.
+14. **Urns are never checked against each other.** An urn's row that's typed twice counts as two urns,
+    so with `urns_per_level` at 2 a family is told that the top level is full. An urn of 2020 that's
+    wholly beneath one of 1990 isn't reviewed either, though the report would never have offered that.
+
+### What else was tried, with nothing wrong
+- 6,000 files of complete rows with two stray quote marks, and columns in any order. All 3,000 with no
+  cell over two lines were refused. Of the 3,000 that could have such cells, 120 showed the bug.
+- Line numbers in 1,500 files with blank rows, notes over several lines, a byte-order mark, and LF or
+  CRLF. A file whose lines end in CR alone is refused.
+- Every character of Unicode 14 against its other cases and its composed and decomposed forms, in
+  17,073 pairs of names. Only the dotless `ı` of the bug above failed to match.
+- 12,345 marks, signs and invisible characters, each put inside a name. All sent the listed grave for
+  review, except the Greek iota subscript, whose capital is a letter.
+- Control characters and line separators in names, odd values for `--grave`, malformed dates, and two
+  exports joined with their headers.
+- Files reached through good, broken and looping links, the wrong file for the burials, the report
+  written onto an input, a closed output, and 200 runs while the burials file was being replaced.
+- Each of these took under a second: 300,000 graves that each have a lookalike, 30,000 uses of
+  `--grave`, 200,000 urns or clashing coffins in one grave, a million blank rows, and 16,384 columns.
