@@ -1064,6 +1064,48 @@ test "a day is promised only if the report for that day approves it" with scenar
   })
 }
 
+const no_burials = "burials.csv: it has no burials, so they may have been lost. "
+  + "A burial_count of 0 in the graves file can confirm that a grave is empty"
+
+test "a burials file with no burials doesn't have every grave approved" with scenarios {
+  with_records(each(listed(["A1", "A2"]), "A1,,,"), each("", ",,,\n\n"), () => {
+    expect run_command(usual_arguments + each("", " --grave A1")) == refusal(no_burials)
+  })
+}
+
+test "with a burial_count column, a burials file may have no burials" with scenarios {
+  with_records("", "", () => {
+    header = "grave,dug_depth_cm,tenure_start,tenure_end,burial_count"
+    write_file(
+      "graves.csv",
+      "{header}\nA1,240,1950-01-01,perpetual,0\nA2,240,1950-01-01,perpetual,1\n",
+    )
+    expected = """
+      {usual_heading}
+
+      A1: COFFIN OR ASHES
+        Coffin  yes, at a depth of 150 to 240 cm
+        Ashes   yes, at a depth of 75 to 240 cm
+        Tenure  current, and perpetual
+        Rest    none, as no coffin is on record
+        Depth   240 cm free of 240 cm dug, as no burial is on record
+        Count   0 burials, and both files agree
+        Space   ashes shallower than 180 cm would leave no room for a coffin
+
+      A2: NEEDS REVIEW
+        - burial_count is 1 (graves line 3), but the burials file has 0
+
+      2 graves (coffin or ashes: 1, coffin only: 0, ashes only: 0, neither: 0, needs review: 1)
+
+      """
+    expect run_command(usual_arguments) == CommandResult { stdout: expected }
+
+    // It's the column that matters, even if no count can be read.
+    write_file("graves.csv", "{header}\nA1,240,1950-01-01,perpetual,\n")
+    expect entry_headings(run_command(usual_arguments).stdout)[0] == "A1: NEEDS REVIEW"
+  })
+}
+
 test "a misspelled burial_count doesn't turn that check off unnoticed" with scenarios {
   with_records("", "", () => {
     write_file("graves.csv", "Burial Count,{graves_header}2,A1,240,1980-01-01,perpetual")
