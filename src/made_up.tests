@@ -203,6 +203,8 @@ pub fn cemetery(seed: Int) -> Cemetery {
     }
   }
 
+  if rng.chance(0.05) { burials.clear() }  // The export failed.
+
   var columns: List<Text> = ["grave", "dug_depth_cm", "tenure_start", "tenure_end"]
   if rng.chance(0.5) { columns.push("burial_count") }
   var asked = List<Text>()

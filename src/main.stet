@@ -49,6 +49,8 @@ fn make_report(options: Options) -> Text {
       }
   }
 
+  claim before report.text(register, _, _, _) { records.has_burials_or_counts(register.records) }
+
   rules = load(options.rules.path(), text => rules_file.read(text))
   var register = Register.new()
   load(options.graves.path(), text => records.add_file(edit register, :graves, text))

@@ -1164,7 +1164,7 @@ test "a reader that goes away ends the tool with 141" with scenarios {
 }
 
 // Compares every line of the full report, and of one on a few chosen graves, with the model's.
-// Returns the full report.
+// Returns the full report, or the refusal.
 fn compare_with_model(cemetery: Cemetery) -> Text {
   write_file("graves.csv", cemetery.graves.text)
   write_file("burials.csv", cemetery.burials.text)
@@ -1174,6 +1174,12 @@ fn compare_with_model(cemetery: Cemetery) -> Text {
   for asked in [List<Text>(), cemetery.asked] {
     options = asked.map(name => " --grave '{name}'").join("")
     result = run_command("graves.csv burials.csv --rules rules.csv --date {cemetery.date}{options}")
+    if model.is_refused(cemetery) {
+      expect result == refusal(no_burials)
+      reports.push(result.stderr)
+      continue
+    }
+
     expect result.exit_code == 0 and result.stderr == ""
 
     expected = model.report(cemetery, asked)
@@ -1196,7 +1202,7 @@ test "the made-up cemeteries bring up everything that a report can say" with sce
     for seed in 0..600 { reports.add(compare_with_model(made_up.cemetery(seed))) }
 
     phrases = """
-      : COFFIN OR ASHES|: COFFIN ONLY|: ASHES ONLY|: NEITHER|WARNING
+      : COFFIN OR ASHES|: COFFIN ONLY|: ASHES ONLY|: NEITHER|WARNING|it has no burials
       the tenure isn't current|the rest isn't over|too little depth
       doesn't start until|Tenure  ended on|and perpetual|its last day is
       no coffin is on|over since|not over until 2|after the year 9999

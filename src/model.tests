@@ -375,6 +375,12 @@ fn once_each(names: [Text]) -> List<Text> {
   kept
 }
 
+// Whether there's no report, as nothing shows that the burials weren't all lost.
+pub fn is_refused(cemetery: Cemetery) -> Bool {
+  cemetery.burials.rows.is_empty()
+    and cemetery.graves.rows.any(row => not row.cells.has("burial_count"))
+}
+
 // Returns the lines of the report on the graves in `asked`, or on all of them if that's empty.
 pub fn report(cemetery: Cemetery, asked: [Text]) -> List<Text> {
   rules = cemetery.rules

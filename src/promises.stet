@@ -4,7 +4,7 @@ import time { Date }
 import ./cemetery { Burial, Grave, Kind, Record, Rules }
 import ./depths { Place, has_no_coffin_over, liftable_means_uncovered }
 import ./periods { Years, has_lain }
-import ./records { are_records_of, holds_both_files }
+import ./records { are_records_of, has_burials_or_counts, holds_both_files }
 import ./register {
   Register, a_record_reaches_its_grave, are_alike, is_gathered_from, is_in_graves_file,
   is_same_grave,
@@ -282,6 +282,27 @@ pub proof fn no_coffin_in_the_file_is_overlooked(
       }
     }
   }
+}
+
+// If an export lost every burial, only a grave that's stated to be empty is offered. main claims
+// that it makes no report without the first of these conditions.
+pub proof fn no_offer_relies_on_an_empty_file(
+  register: Register,
+  asked: [Text],
+  rules: Rules,
+  date: Date,
+  grave: Grave,
+) {
+  require has_burials_or_counts(register.records)
+  require every record in register.records { record.is_from_graves_file() }
+  require register.graves().has(grave) or register.select(asked).has(grave)
+
+  spec verdict = judge(grave, rules, date)
+  claim if offers_coffin(verdict) or offers_ashes(verdict) {
+    grave.listings is [listing] and listing.burial_count == 0
+  }
+
+  prove is_gathered_from(grave, register.records)
 }
 
 // Any row under a name like an offered grave's is accounted for, as its own or another listed

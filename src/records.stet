@@ -185,6 +185,14 @@ pub spec fn holds_both_files(register: Register, graves: Str, burials: Str) -> B
   }
 }
 
+// Whether something shows that the burials weren't all lost: there is one, or each grave's are
+// counted.
+pub spec fn has_burials_or_counts(records: [Record]) -> Bool {
+  (any record in records { not record.is_from_graves_file() }) or every record in records {
+    if record.content is :listing(listing) { listing.burial_count is not none }
+  }
+}
+
 pub fn add_file(edit register: Register, file: RecordFile, text: Str) {
   claim if succeeds {
     (old register.records).is_prefix_of(register.records)
