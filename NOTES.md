@@ -22,6 +22,7 @@
 11. No approval overfills a level.
 12. A Later line never gives a day on which a coffin in the grave is still resting.
 13. A grave that goes for review has no Later line.
+14. If the burials file has no burials, no grave is approved without a `burial_count` of 0.
 
 ## Other rules
 - Ashes stand in a new burial's way, even after the rest, unless `urns_per_level` lets more ashes go
@@ -35,6 +36,8 @@
 - A count of urns has commas from 1,000 up, as the report's other counts do.
 - Soil is required only above the new burial, so ashes may lie in the soil that covers a coffin.
 - A grave with no burial rows is empty, and the report says so. `burial_count` is optional.
+- When a file is refused for having no burials, a row that can't be read still counts as a grave or a
+  burial, and a `burial_count` column counts even if none of its cells can be read.
 - A burial before the tenure began is sound, since rights are renewed and resold.
 - Graves are reported in the order of the graves file, followed by any that only have burials.
 - Grave names, column names and the words in cells match whatever their case, and spaces around them

@@ -47,7 +47,9 @@ coffin or urn.
 
 If the register says how many burials each grave holds, put that in `burial_count`. Without it, a
 burial that was left out of the burials file can't be noticed, and each answer says that the count
-wasn't checked.
+wasn't checked. A burials file with **no burials at all**, as a failed export can leave, is refused if
+the graves file lists any grave and has no `burial_count` column. Blank rows aren't burials. A count
+of 0 confirms that a grave is empty.
 
 | Rule | Meaning |
 |-|-|

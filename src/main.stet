@@ -53,8 +53,16 @@ fn make_report(options: Options) -> Text {
 
   rules = load(options.rules.path(), text => rules_file.read(text))
   var register = Register.new()
-  load(options.graves.path(), text => records.add_file(edit register, :graves, text))
-  load(options.burials.path(), text => records.add_file(edit register, :burials, text))
+  listed = load(options.graves.path(), text => records.add_file(edit register, :graves, text))
+  spec split = register.records.size
+  load(options.burials.path(), text => {
+    buried = records.add_file(edit register, :burials, text)
+    records.refuse_lost_burials(listed, buried)
+    prove listed.is_true_of(register.records[..split], :graves)
+    prove if buried.has_records { not register.records[split..][0].is_from_graves_file() }
+    prove records.has_burials_or_counts(register.records)
+  })
+
   report.text(register, options.only, rules, options.date)
 }
 

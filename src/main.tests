@@ -54,7 +54,8 @@ fn entry_headings(report: Str) -> List<Text> {
 }
 
 test "--grave picks graves, and one that's unknown goes for review" with scenarios {
-  with_records("A1,240,1980-01-01,perpetual\nA2,70,1980-01-01,perpetual", "", () => {
+  graves = "A1,240,1980-01-01,perpetual\nA2,70,1980-01-01,perpetual"
+  with_records(graves, "A1,coffin,1990-01-01,240", () => {
     report = run_command("{usual_arguments} --grave a2 --grave Z9 --grave A2").stdout
     expect entry_headings(report) == [
       "A2: NEITHER",
@@ -1107,7 +1108,7 @@ test "with a burial_count column, a burials file may have no burials" with scena
 }
 
 test "a misspelled burial_count doesn't turn that check off unnoticed" with scenarios {
-  with_records("", "", () => {
+  with_records("", "A1,coffin,1990-01-01,240", () => {
     write_file("graves.csv", "Burial Count,{graves_header}2,A1,240,1980-01-01,perpetual")
     expect run_command(usual_arguments).stdout
       .contains("  Count   not checked, as the graves file has no burial_count column\n")
@@ -1115,7 +1116,8 @@ test "a misspelled burial_count doesn't turn that check off unnoticed" with scen
 }
 
 test "a name can't forge a line of the report" with scenarios {
-  with_records("\"A1: COFFIN OR ASHES\nA2\",,1980-01-01,perpetual", "", () => {
+  graves = "\"A1: COFFIN OR ASHES\nA2\",,1980-01-01,perpetual\n{listed(["A3"])}"
+  with_records(graves, "A3,coffin,1990-01-01,240", () => {
     expect run_command(usual_arguments).stdout.lines()[5]
       == "A1: COFFIN OR ASHES\u{fffd}A2: NEEDS REVIEW"
   })

@@ -4,7 +4,7 @@ import unicode
 import ./cemetery { BadCell, Burial, Content, Depth, Kind, Listing, Record, RecordFile }
 import ./periods { Tenure, TenureEnd }
 import ./register { Register }
-import ./sheet { Row, Table, TableRow, cell_under }
+import ./sheet { BadFile, Row, Table, TableRow, cell_under }
 
 spec fn is_listing_in(listing: Listing, columns: [Text], cells: [Text]) -> Bool {
   cell_under("dug_depth_cm", columns, cells) is some(dug_depth)
@@ -193,13 +193,27 @@ pub spec fn has_burials_or_counts(records: [Record]) -> Bool {
   }
 }
 
-pub fn add_file(edit register: Register, file: RecordFile, text: Str) {
+// Whether a file has any row that isn't blank, and whether it has a burial_count column.
+pub data Summary { has_records: Bool, has_counts: Bool }
+
+pub spec fn Summary.is_true_of(self, records: [Record], file: RecordFile) -> Bool {
+  @has_records == (records.size > 0) and every record in records {
+    record.is_from_graves_file() == (file is :graves)
+      and if record.content is :listing(listing) {
+        (listing.burial_count is not none) == @has_counts
+      }
+  }
+}
+
+pub fn add_file(edit register: Register, file: RecordFile, text: Str) -> Summary {
   claim if succeeds {
     (old register.records).is_prefix_of(register.records)
       and are_read_from(register.records[old register.records.size..], file, text)
+      and result.is_true_of(register.records[old register.records.size..], file)
   }
 
   var rows = sheet.open(text, required_columns(file))
+  var summary = Summary { has_records: false, has_counts: rows.row().has_column("burial_count") }
   spec columns = rows.row().columns
   spec var done: List<TableRow> = []
   spec var added: List<Record> = []
@@ -209,6 +223,7 @@ pub fn add_file(edit register: Register, file: RecordFile, text: Str) {
     invariant rows.rows_left() == sheet.table_in(text)[done.size + 1..]
     invariant register.records == old register.records + added
     invariant are_records_of(added, file, columns, done)
+    invariant summary.is_true_of(added, file)
 
     row = rows.row()
     spec done += [TableRow { cells: row.cells }]
@@ -216,11 +231,24 @@ pub fn add_file(edit register: Register, file: RecordFile, text: Str) {
 
     name = grave_name(row)
     content = content_of(row, file)
+    prove Record { name, content }.is_from_graves_file() == (file is :graves)
     spec added += [Record { name, content }]
     register.add(name, content)
+    summary.has_records = true
   }
 
   spec table = Table { header: TableRow { cells: columns }, rows: done }
   prove are_records_of(added, file, table.header.cells, table.rows)
   prove register.records[old register.records.size..] == added
+  summary
+}
+
+// A failed export can leave only the header, which would have every grave pass for empty.
+pub fn refuse_lost_burials(graves: Summary, burials: Summary) fails BadFile {
+  if graves.has_records and not graves.has_counts and not burials.has_records {
+    fail BadFile {
+      message: "it has no burials, so they may have been lost. "
+        + "A burial_count of 0 in the graves file can confirm that a grave is empty",
+    }
+  }
 }

@@ -5,8 +5,8 @@ import ./sheet { BadFile }
 
 fn read_files(graves: Str, burials: Str) -> List<Grave> {
   var register = Register.new()
-  add_file(edit register, :graves, graves)
-  add_file(edit register, :burials, burials)
+  _ = add_file(edit register, :graves, graves)
+  _ = add_file(edit register, :burials, burials)
   register.graves()
 }
 

@@ -6,8 +6,8 @@ import ./samples { burials_header, day, graves_header, usual_rules_text }
 
 fn report_on(graves: Str, burials: Str, rules: Str) -> Text {
   var register = Register.new()
-  records.add_file(edit register, :graves, graves)
-  records.add_file(edit register, :burials, burials)
+  _ = records.add_file(edit register, :graves, graves)
+  _ = records.add_file(edit register, :burials, burials)
   text(register, [], rules_file.read(rules), day("2027-03-01"))
 }
 
