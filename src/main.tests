@@ -107,6 +107,21 @@ fn empty_entry(name: Str) -> Text {
     """
 }
 
+// The entry for such a grave with a coffin of 2026 at the bottom, on this line of the burials file.
+fn resting_entry(name: Str, line: Int) -> Text {
+  """
+    {name}: ASHES ONLY
+      Coffin  no: the rest isn't over
+      Ashes   yes, at a depth of 75 to 180 cm
+      Tenure  current, and perpetual
+      Rest    not over until 2046-01-01, for the coffin of 2026-01-01
+      Depth   180 cm free of 240 cm dug, above the coffin of 2026-01-01 at 240 cm (burials line {line})
+      Count   not checked, as the graves file has no burial_count column
+      Later   a coffin can be promised from 2046-01-01
+      Space   ashes shallower than 180 cm would leave no room for a coffin
+    """
+}
+
 test "a grave isn't approved while its latest coffin is under another spelling" with scenarios {
   with_records(listed(["A1", "A10"]), "A1,coffin,1990-01-01,240\nA 1,coffin,2026-01-01,180", () => {
     expected = """
@@ -1104,6 +1119,63 @@ test "with a burial_count column, a burials file may have no burials" with scena
     // It's the column that matters, even if no count can be read.
     write_file("graves.csv", "{header}\nA1,240,1950-01-01,perpetual,\n")
     expect entry_headings(run_command(usual_arguments).stdout)[0] == "A1: NEEDS REVIEW"
+  })
+}
+
+fn stray_quotes(file: Str, line: Int) -> CommandResult {
+  refusal(
+    "{file}: line {line}: a cell has both a line break and a comma, so it may hide a row. "
+      + "Mend the quote marks, or put the cell on one line"
+  )
+}
+
+test "stray quote marks can't give a grave the next one's coffin" with scenarios {
+  with_records("", "", () => {
+    write_file("graves.csv", "burial_count,{graves_header}1,{listed(["A1"])}1,{listed(["A2"])}")
+    burials = `grave,inscription,kind,date,depth_cm|A1,"In memory|of Ann,coffin,2026-01-01,240|`
+      + `A2,",coffin,1990-01-01,240|`
+    write_file("burials.csv", burials.replace("|", each("\n", "\r\n")))
+    expect run_command(usual_arguments + each("", " --grave A1")) == stray_quotes("burials.csv", 2)
+  })
+}
+
+test "a real note can't have both a line break and a comma, in any file or header" with scenarios {
+  with_records(listed(["A1", "A2"]), "A1,coffin,2026-01-01,240", () => {
+    note = "\"1 High St,\nElton\""
+    (file, text, line) = each(
+      ("graves.csv", "holder,{graves_header},{listed(["A1"])}{note},{listed(["A2"])}", 3),
+      ("burials.csv", "{note},{burials_header},A1,coffin,2026-01-01,240", 1),
+      ("rules.csv", "rule,value,note\nrest_years,20,{note}", 2),
+    )
+    write_file(file, text)
+    expect run_command(usual_arguments) == stray_quotes(file, line)
+  })
+}
+
+test "a row may have line breaks in one cell and commas in another" with scenarios {
+  with_records(listed(["A1", "A2"]), "", () => {
+    burials = `grave,address,kind,date,depth_cm,notes|`
+      + `A1,"1 High St|Elton",coffin,1990-01-01,240,"oak, brass handles"|`
+      + `A2,"2 Low St, Elton",coffin,2026-01-01,240,|`
+    write_file("burials.csv", burials.replace("|", "\n"))
+    expected = """
+      {usual_heading}
+
+      A1: COFFIN OR ASHES
+        Coffin  yes, at a depth of 150 to 180 cm
+        Ashes   yes, at a depth of 75 to 180 cm
+        Tenure  current, and perpetual
+        Rest    over since 2010-01-01, for the coffin of 1990-01-01
+        Depth   180 cm free of 240 cm dug, above the coffin of 1990-01-01 at 240 cm (burials line 2)
+        Count   not checked, as the graves file has no burial_count column
+        Space   ashes shallower than 180 cm would leave no room for a coffin
+
+      {resting_entry("A2", line: 4)}
+
+      2 graves (coffin or ashes: 1, coffin only: 0, ashes only: 1, neither: 0, needs review: 0)
+
+      """
+    expect run_command(usual_arguments) == CommandResult { stdout: expected }
   })
 }
 
