@@ -198,6 +198,7 @@ test "a file that's typed with stray quote marks is refused, or else loses no ro
     ([`"`], false),
     ([`"`], true),
     ([`"`, `"Moss`, `"Moss, J`, `72"`, `oak, 72"`, `"Ng, A"`, `""`], false),
+    ([`"`, `72"`, "\"In memory\nof Ann", "\"1 High St\nElton\"", "\"\n\"", `"Ng, A"`], false),
   )
   var rng = random.new(1), accepted = 0
   for _ in 0..20_000 {
@@ -209,4 +210,27 @@ test "a file that's typed with stray quote marks is refused, or else loses no ro
   }
 
   expect accepted > 100
+}
+
+// It takes six dittos in just the right cells to get past the other tests, so this tries them all.
+test "no pattern of dittos joins two rows that have all their cells" {
+  (before, after) = (each(0..=3), each(0..=3))
+  notes = before + after
+  columns = List.filled_by(notes, at => "note{at}")
+  for pattern in 0..(1 << (2 * notes)) {
+    marks = List.filled_by(2 * notes, at => Text(if ((pattern >> at) & 1) == 1 { `"` } else { "" }))
+    var burials = ""
+    for (others, cells) in [
+      (columns[..], "grave,kind,date,depth_cm"),
+      (marks[..notes], "A1,coffin,1990-01-01,240"),
+      (marks[notes..], "A2,coffin,2026-01-01,240"),
+    ] {
+      var row = copy others
+      row.insert(before, cells)
+      burials.add("{row.join(",")}\n")
+    }
+
+    graves = read_files(graves_header, burials) catch _ { continue }
+    expect graves.map(grave => grave.name) == ["A1", "A2"]
+  }
 }
