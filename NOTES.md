@@ -1,6 +1,15 @@
 # Notes
 
 ## Open questions
+- May one more check for stray quote marks stay? You asked for just one rule, that no cell has both a
+  line break and a comma. But these two complete rows pass it, as one row with no A2, against rule 15:
+
+      a,b,grave,kind,date,depth_cm,c,d,e
+      ,,A1,coffin,1990-01-01,240,",","
+      ",",A2,coffin,2026-01-01,240,,,"
+
+  So a row is also refused if it has a whole row's commas on each side of a line break. A real row
+  meets that only with a cell of several lines between others that have many commas.
 - What should an entry say if the tenure is current, but will end before the rest is over? The rest is
   then the only reason given, so the ticket for the Later line asks for one. But it would promise a day
   on which nobody holds the right to bury, against rule 1, so there's no line. Would you like other
@@ -23,6 +32,7 @@
 12. A Later line never gives a day on which a coffin in the grave is still resting.
 13. A grave that goes for review has no Later line.
 14. If the burials file has no burials, no grave is approved without a `burial_count` of 0.
+15. Stray quote marks never join two rows that were typed with all their cells.
 
 ## Other rules
 - Ashes stand in a new burial's way, even after the rest, unless `urns_per_level` lets more ashes go
@@ -44,10 +54,7 @@
   are ignored. Empty lines are skipped, and so are rows that have a blank cell for each column.
 - A file is refused if two columns have the same name, even if neither is read.
 - A row names no grave if that cell is blank or has only marks, such as `"`, `?` or `-`.
-- A quoted cell may run over several lines. But its row is taken for stray quote marks, and the file is
-  refused, if two of its lines each have enough commas for a whole row, or if such a cell has a comma
-  and both starts and ends with a comma or a line break. That goes for a real note too, which can be
-  mended by putting it on one line.
+- A line break in a cell is a line feed or a carriage return.
 - A burial on the proposed date itself counts as a past burial. Today's date plays no part.
 - Past burials aren't judged by today's rest period or soil cover, since the rules may have changed.
 - A grave's contradictions are looked for once it's listed exactly once and all its cells can be

@@ -129,10 +129,16 @@ only the warning about unlisted graves, so the grave that was meant can still be
 same goes for a slip in front of a zero inside a number: `A1 05` is like `A15`, and not like `A105`.
 
 No report is printed if a required rule or column is missing, a row has the wrong number of cells, or
-a row names no grave, since such a row could belong to any of them. Nor is one printed if stray quote
-marks, such as dittos (`"`), are found to join one row to the next. One rare case can be missed: if a
-row that they join was also typed without its last cells, a row can be lost, which only
-`burial_count` would show. NOTES.md has the finer rules.
+a row names no grave, since such a row could belong to any of them.
+
+Stray quote marks, such as dittos (`"`), can join one row to the next. So a file is refused if **any
+cell has both a line break and a comma**. That goes for all three files, for headers, and for real
+notes too. The message gives the line on which the row starts: mend the quote marks, or put the cell on
+one line. A cell with only line breaks, or only commas, is accepted, with one exception. If a row has
+enough commas for a whole row both before and after a line break, counting those inside its cells, it
+could be two rows that dittos have joined, and it's refused in the same way.
+
+NOTES.md has the finer rules.
 
 ## What's proved, and what's tested
 The proofs cover the way from the rows of the graves and burials files to the facts in each entry, for

@@ -100,7 +100,10 @@ test "an empty burials file doesn't pass for empty graves" {
 }
 
 fn hidden_row(line: Int) -> BadFile {
-  BadFile { message: "line {line}: a quote mark joins this row to the next, which would hide it" }
+  BadFile {
+    message: "line {line}: a cell has both a line break and a comma, so it may hide a row. "
+      + "Mend the quote marks, or put the cell on one line",
+  }
 }
 
 // Writes rows of the burials file that have these notes, with the notes in column `at`.
@@ -140,14 +143,19 @@ test "ditto marks can't hide a second listing" {
   expect read_files("{header}\",{listed}\",{listed}", burials_header) fails hidden_row(2)
 }
 
-test "a note may run over several lines, and have commas" {
+test "a note can't both run over several lines and have commas" {
   note = each(
-    "\"moved\nin 1950\"",
     "\"Flat 2, 1 High St,\nLeek, Staffs,\nST13 5AA\"",
     "\"Leek, Staffs\n\"",
     "\"\nLeek, Staffs\"",
-    "\"\n\"",
+    "\"Leek,\rStaffs\"",
   )
+  burials = burials_with_notes(["note", "", note], each(0..5))
+  expect read_files("{graves_header}{listed}", burials) fails hidden_row(3)
+}
+
+test "a note may run over several lines, or have commas" {
+  note = each("\"moved\nin 1950\"", "\"\n\"", "\"Flat 2, 1 High St, Leek, Staffs, ST13 5AA\"")
   graves = read_files("{graves_header}{listed}", burials_with_notes(["note", note, ""], each(0..5)))
   expect graves[0].burials.map(burial => burial.line) == [2, 3 + note.count("\n")]
 }
@@ -160,6 +168,28 @@ test "quote marks can't hide a coffin, however the commas fall" {
   )
   burials = "grave,kind,date,depth_cm,{others}\n{rows.replace("|", each("\n", "\r\n", "\r"))}\n"
   expect read_files("{graves_header}{listed}", burials) fails hidden_row(2)
+}
+
+test "stray quote marks are named even if they leave the row too wide or too narrow" {
+  rows = each(
+    `A1,"coffin,2025-06-01,240,|A2,coffin,2025-06-01,240,"`,
+    `A1,coffin,2025-06-01,240,"|A2,",2025-06-01,240,`,
+  )
+  burials = "grave,kind,date,depth_cm,note\n\n{rows.replace("|", "\n")}"
+  expect read_files("{graves_header}{listed}", burials) fails hidden_row(3)
+}
+
+test "a row that could be two whole rows is refused, and one that's a comma short isn't" {
+  rows = `a,b,grave,kind,date,depth_cm,c,d,e|,,A1,coffin,1990-01-01,240,",","|`
+    + `",",A2,coffin,2026-01-01,240,,,"`
+  burials = rows.replace("|", "\n")
+  expect read_files(graves_header, burials) fails BadFile {
+    message: "line 2: a cell's line break has a whole row's commas on each side, so it may hide a "
+      + "row. Mend the quote marks, or put the cell on one line",
+  }
+
+  (whole, short) = each((`240,",",`, `240,"",`), (`240,,,"`, `240,,"`))
+  expect read_files(graves_header, burials.replace(whole, short)).size == 1
 }
 
 // Types a burials file by hand, with a line for each of `names`, and some of `marks` in cells other

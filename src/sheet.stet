@@ -72,7 +72,7 @@ pub spec fn is_table_of(text: Str, table: Table) -> Bool {
 }
 
 // A file whose rows are being read one at a time.
-pub type Sheet { reader: csv.Reader }
+pub type Sheet { text: Str, reader: csv.Reader }
   claim @reader.separator_byte() == ',' and not @reader.is_exact()
 
 pub spec fn Sheet.rows_left(self) -> [List<List<u8>>] { csv.table_of(@reader.remaining(), ',') }
@@ -82,30 +82,49 @@ fn bad_file(error: csv.ParseError) -> BadFile {
 }
 
 const line_breaks = ascii_set("\r\n")
-const cell_ends = ascii_set(",\r\n")
 
-// Whether more than one of a row's lines has enough commas to be a whole row.
-fn spans_whole_rows(cells: [Text]) -> Bool {
-  cells.join(",").split_in(line_breaks).count(line => line.count(",") >= cells.size - 1) > 1
-}
+fn has_line_break(cell: Str) -> Bool { cell.bytes.find_in(line_breaks) is not none }
 
-// Whether each of the quote marks around a cell looks like a cell of its own. This finds dittos
-// even in rows that were typed without their last cells.
-fn is_between_dittos(cell: Str) -> Bool {
-  [first, .., last] = cell.split_in(cell_ends) else return false
-  first.is_blank() and last.is_blank() and cell.has(',')
+fn stray_quotes(line: Size, sign: Str) -> BadFile {
+  BadFile {
+    message: "line {line}: {sign}, so it may hide a row. "
+      + "Mend the quote marks, or put the cell on one line",
+  }
 }
 
 // To CSV, two stray quote marks are a pair, which makes the lines between them part of one row.
-fn refuse_hidden_rows(cells: [Text], line: Size) fails BadFile {
-  for cell in cells {
-    if cell.bytes.find_in(line_breaks) is none { continue }
-    if spans_whole_rows(cells) or is_between_dittos(cell) {
-      fail BadFile {
-        message: "line {line}: a quote mark joins this row to the next, which would hide it",
-      }
-    }
+// A whole row has `width` cells.
+fn refuse_hidden_rows(cells: [Text], width: Size, line: Size) fails BadFile {
+  if not cells.any(cell => has_line_break(cell)) { return }
+  if cells.any(cell => has_line_break(cell) and cell.has(',')) {
+    fail stray_quotes(line, "a cell has both a line break and a comma")
   }
+
+  // A pair in one row's last cell and the next row's first holds no comma. The joined row is then
+  // too wide, unless other pairs hide its extra commas.
+  commas = cells.join(",").count(",")
+  var commas_before = 0
+  for cell in cells {
+    if has_line_break(cell) and min(commas_before, commas - commas_before) >= width - 1 {
+      fail stray_quotes(line, "a cell's line break has a whole row's commas on each side")
+    }
+
+    commas_before += cell.count(",") + 1
+  }
+}
+
+// Stray quote marks often leave a row the wrong width, and then they're what has to be mended. The
+// reader doesn't give the cells of such a row, so this reads it again with one that takes any
+// width.
+fn Sheet.explain(self, error: csv.ParseError) -> BadFile {
+  if error.kind is not :wrong_cell_count { return bad_file(error) }
+
+  var reader = csv.reader(@text, ',')
+  while (reader.next() catch _ { false }) and reader.line <= error.line {
+    refuse_hidden_rows(reader.row, @reader.names.size, reader.line) catch e { return e }
+  }
+
+  bad_file(error)
 }
 
 // Reads the header, which has to have all of `columns`.
@@ -117,7 +136,7 @@ pub fn open(text: Str, columns: [Str]) -> Sheet fails BadFile {
 
   var reader = csv.named_reader(text, ',') catch e { fail bad_file(e) }
   proof csv.table_splits_at_first_record(reader.names, csv.without_bom(text, true), ',')
-  refuse_hidden_rows(reader.names, reader.line)
+  refuse_hidden_rows(reader.names, reader.names.size, reader.line)
   reader.rename_columns(name => unicode.name_key(name)) catch e { fail bad_file(e) }
   for column in columns {
     if not reader.names.has(column) {
@@ -126,7 +145,7 @@ pub fn open(text: Str, columns: [Str]) -> Sheet fails BadFile {
   }
 
   prove reader.names.has(columns[0])  // So there is a header, and the file isn't empty.
-  Sheet { reader }
+  Sheet { text, reader }
 }
 
 pub fn Sheet.row(self) -> Row {
@@ -143,8 +162,11 @@ pub fn Sheet.next(edit self) -> Bool fails BadFile {
 
   claim @row().columns == (old self).row().columns
 
-  has_row = @reader.next() catch e { fail bad_file(e) }
-  if has_row { refuse_hidden_rows(@reader.row, @reader.line) }
+  has_row = @reader.next() catch e { fail @explain(e) }
+  if has_row {
+    refuse_hidden_rows(@reader.row, @reader.names.size, @reader.line)
+  }
+
   has_row
 }
 
