@@ -253,6 +253,38 @@ test "leading zeros don't tell names apart, but other zeros and letters do" with
   })
 }
 
+test "names that differ only in invisible characters or spaces are one grave" with scenarios {
+  graves = listed(["A1", "A1\u{200b}", "B 1", "B  1", "C 1", "C1", "D1"])
+  burials = ["A1\u{200b}", "C\u{a0}1", "\u{200b} D\u{ad}1"]
+    .map(name => "{name},coffin,2026-01-01,240\n")
+    .join("")
+  with_records(graves, burials, () => {
+    expected = """
+      {usual_heading}
+
+      A1: NEEDS REVIEW
+        - it's listed more than once (graves lines 2, 3)
+
+      B 1: NEEDS REVIEW
+        - it's listed more than once (graves lines 4, 5)
+
+      {resting_entry("C 1", line: 3)}
+
+      {empty_entry("C1")}
+
+      {resting_entry("D1", line: 4)}
+
+      5 graves (coffin or ashes: 1, coffin only: 0, ashes only: 2, neither: 0, needs review: 2)
+
+      """
+    expect run_command(usual_arguments) == CommandResult { stdout: expected }
+
+    asked = ["a\u{2060}1", "B\u{a0}1", "c  1", "C1", "D1 \u{200b}", "d1"]
+    expect run_command(usual_arguments + asked.map(name => " --grave '{name}'").join(""))
+      == CommandResult { stdout: expected }
+  })
+}
+
 test "a burial from before the cemetery opened doesn't count as long rested" with scenarios {
   burials = "A1,coffin,0025-06-01,240\nA2,coffin,1921-05-02,240\nA3,ashes,1921-05-01,75"
   with_records(listed(["A1", "A2", "A3"]), burials, () => {
