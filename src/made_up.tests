@@ -57,6 +57,21 @@ fn spelling(edit rng: Rng, name: Str) -> Text {
   pick(edit rng, ["{name}", "{name}", name.lower_ascii(), name.upper_ascii(), " {name} "])
 }
 
+// Another way to type a grave's name, which may also differ in what can't be seen.
+fn name_spelling(edit rng: Rng, name: Str) -> Text {
+  var typed = ""
+  for char in spelling(edit rng, name).chars {
+    typed.add(
+      if char == ' ' { pick(edit rng, [" ", " ", "  ", "\u{a0}", "\u{2003} "]) } else { "{char}" }
+    )
+    if rng.chance(0.03) {
+      typed.add(pick(edit rng, ["\u{200b}", "\u{ad}", "\u{2060}"]))
+    }
+  }
+
+  typed
+}
+
 // Some of these are like the plot's own name, some are like another plot's, and some like none.
 fn misspelling(edit rng: Rng, number: Int) -> Text {
   word = pick(edit rng, ["Plot", "Plot", "Plot ", "plot-", "P.lot", "Plot\u{200b}", "Plat"])
@@ -97,7 +112,7 @@ fn grave_rows(edit rng: Rng, name: Str, rules: LocalRules, year: Int) -> (Cells,
     follows_urn = kind == "ashes"
     was_lifted = kind == "ashes" and rules.lift_urns is not none and rng.chance(0.2)
     burials.push(Map.of_pairs([
-      ("grave", spelling(edit rng, name)),
+      ("grave", name_spelling(edit rng, name)),
       ("kind", spelling(edit rng, kind)),
       ("date", date_in(edit rng, if was_lifted { buried - 40 } else { buried })),
       ("depth_cm", "{depth}"),
@@ -109,7 +124,7 @@ fn grave_rows(edit rng: Rng, name: Str, rules: LocalRules, year: Int) -> (Cells,
   start = date_in(edit rng, year - pick(edit rng, [0, 1, 50, 50, 200]))
   end = date_in(edit rng, year + pick(edit rng, [-1, 0, 1, 50, 50]))
   listing: Cells = Map.of_pairs([
-    ("grave", spelling(edit rng, name)),
+    ("grave", name_spelling(edit rng, name)),
     ("dug_depth_cm", "{depth + pick(edit rng, [0, 0, 50])}"),
     ("tenure_start", start),
     ("tenure_end", if rng.chance(0.3) { spelling(edit rng, "perpetual") } else { end }),
@@ -211,7 +226,7 @@ pub fn cemetery(seed: Int) -> Cemetery {
   for _ in 0..rng.between(1, 8) {
     number = rng.below(20)
     name = if rng.chance(0.2) { misspelling(edit rng, number) } else { "Plot{number}" }
-    asked.push(spelling(edit rng, name))
+    asked.push(name_spelling(edit rng, name))
   }
 
   Cemetery {

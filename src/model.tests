@@ -1,8 +1,14 @@
 // A slow, plain version of the whole report, which shares no code with the real one. It keeps dates
 // as text, which sorts by date, and "perpetual" sorts after every date.
+import unicode
 import ./made_up { Cemetery, FileRow, LocalRules }
 
-fn FileRow.cell(self, column: Str) -> Str { @cells[column].trim() }
+const spaces = " \u{a0}\u{2003}"
+const invisibles = "\u{200b}\u{ad}\u{2060}"
+
+fn trimmed(text: Str) -> Str { unicode.trim_where(text, char => spaces.contains("{char}")) }
+
+fn FileRow.cell(self, column: Str) -> Str { trimmed(@cells[column]) }
 fn FileRow.word(self, column: Str) -> Text { @cell(column).lower_ascii() }
 fn FileRow.number(self, column: Str) -> Int { number_in(@cell(column)) }
 
@@ -328,15 +334,25 @@ fn assessment(listing: FileRow, pasts: [Past], rules: LocalRules, date: Str) -> 
   )
 }
 
+// Knows only the characters that the made-up names have.
+fn as_read(name: Str) -> Text {
+  var plain = name.lower_ascii()
+  for char in invisibles.chars { plain = plain.replace("{char}", "") }
+  for char in spaces.chars { plain = plain.replace("{char}", " ") }
+  plain.words().list().join(" ")
+}
+
+fn is_same(a: Str, b: Str) -> Bool { as_read(a) == as_read(b) }
+
 fn rows_of(name: Str, rows: [FileRow]) -> List<FileRow> {
-  rows.filter(row => row.cell("grave").equals_no_case_ascii(name))
+  rows.filter(row => is_same(row.cell("grave"), name))
 }
 
 // Writes each run of digits as its number, and then keeps the letters and digits, in lower case.
 // The only letters in the made-up names are ASCII.
 fn as_compared(name: Str) -> List<u8> {
   var numbered = List<u8>()
-  for run in name.bytes.chunks_by(byte => byte.is_digit()) {
+  for run in as_read(name).bytes.chunks_by(byte => byte.is_digit()) {
     if run.parse_digits(10) is some(number) {
       numbered.extend("{number}")
     } else {
@@ -344,7 +360,7 @@ fn as_compared(name: Str) -> List<u8> {
     }
   }
 
-  numbered.lower_ascii().filter(byte => byte.is_letter() or byte.is_digit())
+  numbered.filter(byte => byte.is_letter() or byte.is_digit())
 }
 
 fn other_spellings(name: Str, unlisted: [Text], cemetery: Cemetery) -> List<Text> {
@@ -369,7 +385,7 @@ fn entry(name: Str, unlisted: [Text], cemetery: Cemetery) -> (Text, List<Text>) 
 fn once_each(names: [Text]) -> List<Text> {
   var kept = List<Text>()
   for name in names {
-    if not kept.any(other => other.equals_no_case_ascii(name)) { kept.push(name) }
+    if not kept.any(other => is_same(other, name)) { kept.push(name) }
   }
 
   kept
@@ -412,11 +428,11 @@ pub fn report(cemetery: Cemetery, asked: [Text]) -> List<Text> {
   for name in if asked.is_empty() {
     known
   } else {
-    once_each(asked.map(name => Text(name.trim())))
+    once_each(asked.map(name => Text(trimmed(name))))
   } {
     (label, details) = entry(name, unlisted, cemetery)
     given.push(label)
-    shown = known.first_where(other => other.equals_no_case_ascii(name)) else name
+    shown = known.first_where(other => is_same(other, name)) else name
     lines.push("{shown}: {label.upper_ascii()}")
     for detail in details { lines.push("  {detail}") }
     lines.push("")

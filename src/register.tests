@@ -26,3 +26,27 @@ test "no invisible character tells names apart" {
     if unicode.is_default_ignorable(char) { expect likeness_of("{char}A{char}1{char}") == "a1" }
   }
 }
+
+fn every_char() -> List<Char> {
+  List.filled_by(0x110000, code => u32(code)).filter_map(code => Char.of(code))
+}
+
+test "a character is ignored if it can't be seen, is a space if it's white, and otherwise counts" {
+  (joined, spaced) = (key_of("AÉ1"), key_of("AÉ 1"))
+  expect joined != spaced
+  for char in every_char() {
+    if char.is_space() {
+      expect key_of("{char}\u{200b}{char}AÉ{char}\u{200b} 1{char}\u{200b}") == spaced
+    } else if unicode.is_default_ignorable(char) or unicode.category(char) is :control {
+      expect key_of("{char} A{char}E{char}\u{301}{char}1 {char}") == joined
+    } else {
+      key = key_of("AÉ{char}1")
+      expect key != joined and key != spaced
+    }
+  }
+}
+
+test "likeness starts from the name without its invisible characters" {
+  expect likeness_of("A1\u{200b}05") == "a105"
+  expect likeness_of("A1\u{a0}05") == "a15"
+}
