@@ -33,6 +33,7 @@
 13. A grave that goes for review has no Later line.
 14. If the burials file has no burials, no grave is approved without a `burial_count` of 0.
 15. Stray quote marks never join two rows that were typed with all their cells.
+16. A burial counts for its grave whatever the name's case, invisible characters or kind of spaces.
 
 ## Other rules
 - Ashes stand in a new burial's way, even after the rest, unless `urns_per_level` lets more ashes go
@@ -50,10 +51,11 @@
   burial, and a `burial_count` column counts even if none of its cells can be read.
 - A burial before the tenure began is sound, since rights are renewed and resold.
 - Graves are reported in the order of the graves file, followed by any that only have burials.
-- Grave names, column names and the words in cells match whatever their case, and spaces around them
-  are ignored. Empty lines are skipped, and so are rows that have a blank cell for each column.
+- Column names and the words in cells match whatever their case, and spaces around them are ignored.
+  Empty lines are skipped, and so are rows that have a blank cell for each column.
 - A file is refused if two columns have the same name, even if neither is read.
-- A row names no grave if that cell is blank or has only marks, such as `"`, `?` or `-`.
+- A row names no grave if that cell is blank, or has only invisible characters and marks, such as `"`,
+  `?` or `-`.
 - A line break in a cell is a line feed or a carriage return.
 - A burial on the proposed date itself counts as a past burial. Today's date plays no part.
 - Past burials aren't judged by today's rest period or soil cover, since the rules may have changed.
@@ -66,8 +68,10 @@
   unlisted, so it's like no other grave.
 - A listed grave's review ends with a line for each unlisted grave that's like it, even if its own
   rows can't be read. Those lines follow the full report's order, with `--grave` too.
+- The invisible characters are those that Unicode calls default ignorable, and the control characters
+  that aren't white space. A line break in a name is a space.
 - When names are compared for likeness, letters and digits of any script count. An accent that's typed
-  as a mark of its own is first joined to its letter, so `É1` is never like `E1`. Invisible characters
-  never count, nor do signs such as `Ⅳ` or `½`.
-- Zeros come off a name before anything is dropped, so a space or an invisible character in front of a
-  zero starts a new run. `A1 05` is like `A15`, and not like `A105`, which gets only the warning.
+  as a mark of its own is first joined to its letter, so `É1` is never like `E1`. Signs such as `Ⅳ` or
+  `½` never count.
+- Zeros come off a name before its spaces and marks are dropped, so one of those in front of a zero
+  starts a new run. An invisible character doesn't.

@@ -121,7 +121,12 @@ A grave goes for review when:
   to `yes`, a coffin may be wholly beneath an earlier urn
 - it's listed, and an unlisted grave (one that only the burials file has) has a name like its own
 
-To compare two names, the leading zeros come off each run of the digits 0 to 9 (a run of only zeros
+**Which names are one grave.** Case and invisible characters, such as a zero-width space, are ignored.
+Any run of white space is then taken as one space, or as none at either end. Names that then match are
+one grave, in both files and for `--grave`. `A 1` and `A1` still differ. A name is printed as it was
+first written.
+
+**Which names are alike.** Starting from the name as it's read above, the leading zeros come off each run of the digits 0 to 9 (a run of only zeros
 keeps one), then all but letters and digits is dropped, and case is ignored. So `A 1` and `a-01` are
 like `A1`, and `A10` and `É1` are not. No burial is moved, and listed graves that are only like each
 other, such as `1-11` and `11-1`, are decided separately. Any other misspelling, such as `ditto`, gets

@@ -82,6 +82,7 @@ fn misspelling(edit rng: Rng, number: Int) -> Text {
     "00{number}",
     "{number}0",
     "{number / 10}/0{number % 10}",
+    "{number / 10}/0{number % 10}",
   ])
   "{word}{digits}{pick(edit rng, ["", "", ".", "\u{200b}"])}"
 }

@@ -3,7 +3,7 @@ import time { Date }
 import unicode
 import ./cemetery { BadCell, Burial, Content, Depth, Kind, Listing, Record, RecordFile }
 import ./periods { Tenure, TenureEnd }
-import ./register { Register }
+import ./register { Register, is_invisible }
 import ./sheet { BadFile, Row, Table, TableRow, cell_under }
 
 spec fn is_listing_in(listing: Listing, columns: [Text], cells: [Text]) -> Bool {
@@ -117,7 +117,7 @@ fn Cells.burial(edit self) -> Burial? {
 }
 
 fn is_mark_or_blank(char: Char) -> Bool {
-  unicode.is_punctuation_or_symbol(char) or char.is_space() or unicode.is_default_ignorable(char)
+  unicode.is_punctuation_or_symbol(char) or char.is_space() or is_invisible(char)
 }
 
 // A row with no grave might belong to any of them, so no grave can be approved while it's there.

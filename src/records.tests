@@ -79,7 +79,7 @@ test "marks alone never name a grave, in either file, but may be part of a name"
   marks = Text(`!"#$%&'()*+,-./:;<=>?@[\]^_{|}~ `)
     + "\u{201c}\u{201d}\u{2033}\u{3003}"  // These are other dittos,
     + "\u{2013}\u{2014}\u{2026}"          // dashes and dots,
-    + "\u{a0}\u{200b}\u{feff}"            // and what can't be seen.
+    + "\u{a0}\u{200b}\u{feff}\u{1}"       // and what can't be seen.
   nameless = BadFile { message: "line 2: this row names no grave, so it could belong to any" }
   for first in marks.chars {
     for second in marks.chars {

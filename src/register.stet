@@ -4,16 +4,32 @@ import ./cemetery { BadCell, Burial, Content, Grave, Listing, Record, Unlisted }
 
 part proofs/register
 
+// White space isn't among these, even if it's a control character.
+pub fn is_invisible(char: Char) -> Bool {
+  unicode.is_default_ignorable(char) or (unicode.category(char) is :control and not char.is_space())
+}
+
+// Drops the invisible characters, and then leaves one space between words and none around them.
+fn as_seen(name: Str) -> Text {
+  var seen = "", is_after_gap = false
+  for char in name.chars {
+    if char.is_space() {
+      is_after_gap = not seen.is_empty()
+    } else if not is_invisible(char) {
+      if is_after_gap { seen.push(' ') }
+      seen.push_char(char)
+      is_after_gap = false
+    }
+  }
+
+  seen
+}
+
 // Two names are of the same grave if they have the same key. To a proof, this is none only if
 // working out the key runs out of memory.
-pub fn key_of(name: Str) -> Text? { unicode.name_key(name) }
+pub fn key_of(name: Str) -> Text? { unicode.name_key(as_seen(name)) }
 
 pub spec fn is_same_grave(a: Str, b: Str) -> Bool { key_of(a) == key_of(b) }
-
-// Unicode counts a few invisible fillers as letters.
-fn is_letter_or_digit(char: Char) -> Bool {
-  (unicode.is_letter(char) or unicode.is_digit(char)) and not unicode.is_default_ignorable(char)
-}
 
 // Takes the leading zeros off each run of 0 to 9, and then keeps only the letters and digits.
 fn bare_form(key: Str) -> Text {
@@ -21,7 +37,7 @@ fn bare_form(key: Str) -> Text {
   for run in key.char_list().chunks_by(char => char is '0'..='9') {
     start = run.find_where(char => char != '0') else run.size - 1
     for char in run[start..] {
-      if is_letter_or_digit(char) { bare.push_char(char) }
+      if unicode.is_letter(char) or unicode.is_digit(char) { bare.push_char(char) }
     }
   }
 
