@@ -285,6 +285,39 @@ test "names that differ only in invisible characters or spaces are one grave" wi
   })
 }
 
+test "a name with a Turkish i keeps its coffin in capitals" with scenarios {
+  graves = listed(["Çamlık 4", "Gazi 4", "Işık 1", "IŞIK 1", "Sarı 2"])
+  burials = """
+    ÇAMLIK 4,coffin,2026-01-01,240
+    GAZİ 4,coffin,2026-01-01,240
+    SARI-02,coffin,2026-01-01,240
+    """
+  with_records(graves, burials, () => {
+    expected = """
+      {usual_heading}
+
+      {warning_of("SARI-02")}
+
+      {resting_entry("Çamlık 4", line: 2)}
+
+      {resting_entry("Gazi 4", line: 3)}
+
+      Işık 1: NEEDS REVIEW
+        - it's listed more than once (graves lines 4, 5)
+
+      Sarı 2: NEEDS REVIEW
+        - the unlisted grave "SARI-02" may be this one (burials line 4)
+
+      SARI-02: NEEDS REVIEW
+        - it isn't in the graves file, but is on burials line 4
+
+      5 graves (coffin or ashes: 0, coffin only: 0, ashes only: 2, neither: 0, needs review: 3)
+
+      """
+    expect run_command(usual_arguments) == CommandResult { stdout: expected }
+  })
+}
+
 test "a burial from before the cemetery opened doesn't count as long rested" with scenarios {
   burials = "A1,coffin,0025-06-01,240\nA2,coffin,1921-05-02,240\nA3,ashes,1921-05-01,75"
   with_records(listed(["A1", "A2", "A3"]), burials, () => {
