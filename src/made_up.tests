@@ -61,15 +61,23 @@ fn spelling(edit rng: Rng, name: Str) -> Text {
 fn name_spelling(edit rng: Rng, name: Str) -> Text {
   var typed = ""
   for char in spelling(edit rng, name).chars {
-    typed.add(
-      if char == ' ' { pick(edit rng, [" ", " ", "  ", "\u{a0}", "\u{2003} "]) } else { "{char}" }
-    )
+    typed.add(match char {
+      ' ' => pick(edit rng, [" ", " ", "  ", "\u{a0}", "\u{2003} "])
+      'i' | 'I' => pick(edit rng, ["i", "I", "ı", "İ"])
+      else => "{char}"
+    })
+
     if rng.chance(0.03) {
       typed.add(pick(edit rng, ["\u{200b}", "\u{ad}", "\u{2060}"]))
     }
   }
 
   typed
+}
+
+// A few plots have a letter after their number.
+fn letter_of(number: Int) -> Str {
+  if number % 5 == 4 { " i" } else { "" }
 }
 
 // Some of these are like the plot's own name, some are like another plot's, and some like none.
@@ -84,7 +92,7 @@ fn misspelling(edit rng: Rng, number: Int) -> Text {
     "{number / 10}/0{number % 10}",
     "{number / 10}/0{number % 10}",
   ])
-  "{word}{digits}{pick(edit rng, ["", "", ".", "\u{200b}"])}"
+  "{word}{digits}{letter_of(number)}{pick(edit rng, ["", "", ".", "\u{200b}"])}"
 }
 
 type Cells = Map<Text, Text>
@@ -205,7 +213,7 @@ pub fn cemetery(seed: Int) -> Cemetery {
   // Some names start with others, as Plot1 and Plot10 do.
   var listings = List<Cells>(), burials = List<Cells>()
   for number in 0..rng.below(30) {
-    (listing, its_burials) = grave_rows(edit rng, "Plot{number}", rules, year)
+    (listing, its_burials) = grave_rows(edit rng, "Plot{number}{letter_of(number)}", rules, year)
     times_listed = if rng.chance(0.1) { pick(edit rng, [0, 0, 2, 3]) } else { 1 }
     listings.grow_by(times_listed, listing)
     burials.extend(its_burials)
@@ -226,7 +234,12 @@ pub fn cemetery(seed: Int) -> Cemetery {
   var asked = List<Text>()
   for _ in 0..rng.between(1, 8) {
     number = rng.below(20)
-    name = if rng.chance(0.2) { misspelling(edit rng, number) } else { "Plot{number}" }
+    name = if rng.chance(0.2) {
+      misspelling(edit rng, number)
+    } else {
+      "Plot{number}{letter_of(number)}"
+    }
+
     asked.push(name_spelling(edit rng, name))
   }
 

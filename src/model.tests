@@ -336,7 +336,7 @@ fn assessment(listing: FileRow, pasts: [Past], rules: LocalRules, date: Str) -> 
 
 // Knows only the characters that the made-up names have.
 fn as_read(name: Str) -> Text {
-  var plain = name.lower_ascii()
+  var plain = name.lower_ascii().replace("ı", "i").replace("İ", "i")
   for char in invisibles.chars { plain = plain.replace("{char}", "") }
   for char in spaces.chars { plain = plain.replace("{char}", " ") }
   plain.words().list().join(" ")
@@ -349,7 +349,7 @@ fn rows_of(name: Str, rows: [FileRow]) -> List<FileRow> {
 }
 
 // Writes each run of digits as its number, and then keeps the letters and digits, in lower case.
-// The only letters in the made-up names are ASCII.
+// As they're read, the made-up names have only ASCII letters.
 fn as_compared(name: Str) -> List<u8> {
   var numbered = List<u8>()
   for run in as_read(name).bytes.chunks_by(byte => byte.is_digit()) {

@@ -50,3 +50,24 @@ test "likeness starts from the name without its invisible characters" {
   expect likeness_of("A1\u{200b}05") == "a105"
   expect likeness_of("A1\u{a0}05") == "a15"
 }
+
+test "a name is the same grave in any case, however its accents are typed" {
+  for char in every_char().filter(char => unicode.is_printable(char)) {
+    name = "a{char}1"
+    for other in [unicode.upper(name), unicode.lower(name), unicode.nfd(name)] {
+      if other != name { expect key_of(other) == key_of(name) }
+    }
+  }
+}
+
+test "i, I, ı and İ are one letter, and any accent counts but a dot above them" {
+  letter = each("i", "I", "ı", "İ", "I\u{307}", "i\u{307}", "I\u{200b}\u{307}")
+  expect key_of("{letter}1") == "i1"
+  for code in 0x300..0x370 {
+    mark = Char.of(u32(code)) else panic("these are the combining accents")
+    if unicode.is_default_ignorable(mark) { continue }
+    expect key_of("{letter}{mark}") == key_of("i{mark}")
+    expect (key_of("{letter}{mark}") == "i") == (mark == '\u{307}')
+    expect key_of("{letter}z{mark}") != "iz"
+  }
+}
