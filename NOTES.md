@@ -70,6 +70,7 @@
   rows can't be read. Those lines follow the full report's order, with `--grave` too.
 - The invisible characters are those that Unicode calls default ignorable, and the control characters
   that aren't white space. A line break in a name is a space.
+- A dot above an `i` is ignored even if it's typed as a mark of its own, or beside another accent.
 - When names are compared for likeness, letters and digits of any script count. An accent that's typed
   as a mark of its own is first joined to its letter, so `É1` is never like `E1`. Signs such as `Ⅳ` or
   `½` never count.

@@ -122,9 +122,9 @@ A grave goes for review when:
 - it's listed, and an unlisted grave (one that only the burials file has) has a name like its own
 
 **Which names are one grave.** Case and invisible characters, such as a zero-width space, are ignored.
-Any run of white space is then taken as one space, or as none at either end. Names that then match are
-one grave, in both files and for `--grave`. `A 1` and `A1` still differ. A name is printed as it was
-first written.
+Any run of white space is then taken as one space, or as none at either end. `i`, `I`, `ı` and `İ` are
+one letter, but other accents count. Names that then match are one grave, in both files and for
+`--grave`. `A 1` and `A1` still differ. A name is printed as it was first written.
 
 **Which names are alike.** Starting from the name as it's read above, the leading zeros come off each run of the digits 0 to 9 (a run of only zeros
 keeps one), then all but letters and digits is dropped, and case is ignored. So `A 1` and `a-01` are

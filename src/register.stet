@@ -25,9 +25,24 @@ fn as_seen(name: Str) -> Text {
   seen
 }
 
+// Turkish pairs ı with I, and i with İ. Folding the case leaves ı as it is, and makes İ an i with a
+// dot above it. This turns both into i, whatever other accents they have.
+fn with_plain_i(take folded: Text) -> Text {
+  if folded.is_ascii() { return folded }
+
+  var plain = "", is_on_i = false
+  for char in unicode.nfd(folded).chars {
+    if unicode.category(char) is not :nonspacing_mark { is_on_i = char is 'i' | 'ı' }
+    if is_on_i and char == '\u{307}' { continue }
+    plain.push_char(if char == 'ı' { 'i' } else { char })
+  }
+
+  unicode.nfc(plain)
+}
+
 // Two names are of the same grave if they have the same key. To a proof, this is none only if
 // working out the key runs out of memory.
-pub fn key_of(name: Str) -> Text? { unicode.name_key(as_seen(name)) }
+pub fn key_of(name: Str) -> Text? { with_plain_i(unicode.name_key(as_seen(name))) }
 
 pub spec fn is_same_grave(a: Str, b: Str) -> Bool { key_of(a) == key_of(b) }
 
