@@ -1244,6 +1244,41 @@ test "a row may have line breaks in one cell and commas in another" with scenari
   })
 }
 
+test "a grave that's dug deeper than 500 cm goes for review" with scenarios {
+  with_records("", "A1,coffin,1990-01-01,1500", () => {
+    graves = """
+      grave,dug_depth_cm,tenure_start,tenure_end,burial_count
+      A1,2400,1950-01-01,perpetual,1
+      A2,500,1950-01-01,perpetual,0
+      A3,501,1950-01-01,perpetual,1
+      """
+    write_file("graves.csv", graves)
+    expected = """
+      {usual_heading}
+
+      A1: NEEDS REVIEW
+        - the dug depth of 2400 cm is more than 500 cm, so check its unit (graves line 2)
+
+      A2: COFFIN OR ASHES
+        Coffin  yes, at a depth of 150 to 500 cm
+        Ashes   yes, at a depth of 75 to 500 cm
+        Tenure  current, and perpetual
+        Rest    none, as no coffin is on record
+        Depth   500 cm free of 500 cm dug, as no burial is on record
+        Count   0 burials, and both files agree
+        Space   ashes shallower than 180 cm would leave no room for a coffin
+
+      A3: NEEDS REVIEW
+        - the dug depth of 501 cm is more than 500 cm, so check its unit (graves line 4)
+        - burial_count is 1 (graves line 4), but the burials file has 0
+
+      3 graves (coffin or ashes: 1, coffin only: 0, ashes only: 0, neither: 0, needs review: 2)
+
+      """
+    expect run_command(usual_arguments) == CommandResult { stdout: expected }
+  })
+}
+
 test "a misspelled burial_count doesn't turn that check off unnoticed" with scenarios {
   with_records("", "A1,coffin,1990-01-01,240", () => {
     write_file("graves.csv", "Burial Count,{graves_header}2,A1,240,1980-01-01,perpetual")
