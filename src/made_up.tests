@@ -132,9 +132,15 @@ fn grave_rows(edit rng: Rng, name: Str, rules: LocalRules, year: Int) -> (Cells,
 
   start = date_in(edit rng, year - pick(edit rng, [0, 1, 50, 50, 200]))
   end = date_in(edit rng, year + pick(edit rng, [-1, 0, 1, 50, 50]))
+  dug = if rng.chance(0.1) {
+    pick(edit rng, [500, 501, 10 * depth])
+  } else {
+    depth + pick(edit rng, [0, 0, 50])
+  }
+
   listing: Cells = Map.of_pairs([
     ("grave", name_spelling(edit rng, name)),
-    ("dug_depth_cm", "{depth + pick(edit rng, [0, 0, 50])}"),
+    ("dug_depth_cm", "{dug}"),
     ("tenure_start", start),
     ("tenure_end", if rng.chance(0.3) { spelling(edit rng, "perpetual") } else { end }),
     ("burial_count", "{burials.size + slip(edit rng)}"),

@@ -1385,6 +1385,7 @@ test "the made-up cemeteries bring up everything that a report can say" with sce
       no burial is on|above the coffin|above the ashes|both files agree|not checked
       is missing|- dug_depth_cm|- tenure_start|- tenure_end|- burial_count is "|- kind|- date is
       - depth_cm|on burials line 2|on burials lines|more than once|before it starts
+      the dug depth of 501 cm is more|free of 500 cm dug
       but the burials file has|deeper than the dug|too shallow|after the proposed date
       after the tenure ended|overlaps|is beneath|The cemetery opened|before the cemetery opened
       grave "Plot |grave "plot-0|grave "P.lot|grave "Plot\u{200b}|grave "Plot1/0

@@ -94,6 +94,10 @@ fn contradictions(listing: FileRow, pasts: [Past], rules: LocalRules, date: Str)
   dug = listing.number("dug_depth_cm")
   place = "(graves line {listing.line})"
   var found = List<Text>()
+  if dug > 500 {
+    found.push("the dug depth of {dug} cm is more than 500 cm, so check its unit {place}")
+  }
+
   if end < start {
     found.push("the tenure ends on {end}, before it starts on {start} {place}")
   }

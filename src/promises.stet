@@ -61,6 +61,15 @@ pub proof fn no_offer_relies_on_an_impossible_date(grave: Grave, rules: Rules, d
   }
 }
 
+// Depths that can't be centimetres may hide a full grave, so nothing is offered or promised on
+// them.
+pub proof fn no_offer_relies_on_an_impossible_depth(grave: Grave, rules: Rules, date: Date) {
+  claim if judge(grave, rules, date) is :assessed(_) {
+    (every listing in grave.listings { listing.dug_depth <= 500 })
+      and every burial in grave.burials { burial.depth <= 500 }
+  }
+}
+
 pub proof fn no_remains_are_dug_into(grave: Grave, rules: Rules, date: Date) {
   claim if judge(grave, rules, date) is :assessed(assessment) {
     every answer in [assessment.coffin, assessment.ashes] {
