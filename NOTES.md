@@ -34,6 +34,7 @@
 14. If the burials file has no burials, no grave is approved without a `burial_count` of 0.
 15. Stray quote marks never join two rows that were typed with all their cells.
 16. A burial counts for its grave whatever the name's case, invisible characters or kind of spaces.
+17. No grave that's dug deeper than 500 cm is approved.
 
 ## Other rules
 - Ashes stand in a new burial's way, even after the rest, unless `urns_per_level` lets more ashes go

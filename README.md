@@ -114,6 +114,8 @@ get those, run the report with `--date` set to the day of the burial.
 
 A grave goes for review when:
 - one of its cells is blank or unreadable, or it isn't in the graves file exactly once
+- it's dug deeper than 500 cm, which suggests millimetres. Exactly 500 is sound, and this fault is
+  given before the grave's other contradictions
 - its tenure ends before it starts, or its `burial_count` doesn't match the burials file
 - a burial is below the dug depth, partly above ground, or dated after the proposed date or the tenure
 - a burial is dated before `opened_on`, if the rules give it

@@ -103,7 +103,7 @@ type Cells = Map<Text, Text>
 fn grave_rows(edit rng: Rng, name: Str, rules: LocalRules, year: Int) -> (Cells, List<Cells>) {
   coffin_need = rules.coffin_height + rules.coffin_cover
   ashes_need = rules.ashes_height + rules.ashes_cover
-  var depth = pick(edit rng, [0, coffin_need, coffin_need, ashes_need, 400]) + slip(edit rng)
+  var depth = pick(edit rng, [0, coffin_need, coffin_need, ashes_need, 250, 400]) + slip(edit rng)
   rest = min(rules.rest_years, 100)
   var buried = year - pick(edit rng, [0, 1, rest, rest, 110]) + slip(edit rng)
   var burials = List<Cells>()

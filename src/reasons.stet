@@ -2,7 +2,7 @@
 import ./cemetery { BadCell, Burial, Kind, Listing, Rules }
 import ./depths { Place, Shortage, SpaceLoss, least_depth }
 import ./eligibility { Answer, Assessment, Later, Obstacle, Rest }
-import ./review { Problem, Verdict }
+import ./review { Problem, Verdict, max_dug_depth }
 
 fn burial_text(burial: Burial) -> Text {
   "the {burial.kind.name} of {burial.date} at {burial.depth} cm (burials line {burial.line})"
@@ -24,6 +24,9 @@ fn problem_text(problem: Problem) -> Text {
     :not_listed(lines) if lines.is_empty() => "it isn't in the graves file"
     :not_listed(lines) => "it isn't in the graves file, but is on burials {lines_text(lines)}"
     :listed_again(lines) => "it's listed more than once (graves {lines_text(lines)})"
+    :too_deep(line, dug_depth) =>
+      "the dug depth of {dug_depth} cm is more than {max_dug_depth} cm, "
+        + "so check its unit (graves line {line})"
     :tenure_backward(line, start, last) =>
       "the tenure ends on {last}, before it starts on {start} (graves line {line})"
     :wrong_count(line, stated, found) =>

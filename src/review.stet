@@ -4,10 +4,14 @@ import ./cemetery { BadCell, Burial, Grave, Listing, Rules, Unlisted }
 import ./eligibility { Assessment, assess }
 import ./periods { Tenure }
 
+// A grave that's said to be deeper than this was probably measured in millimetres.
+pub const max_dug_depth = 500
+
 pub type Problem =
   | bad_cell(BadCell)
   | not_listed(burial_lines: List<Size>)
   | listed_again(lines: List<Size>)
+  | too_deep(line: Size, dug_depth: Int)
   | tenure_backward(line: Size, start: Date, last_day: Date)
   | wrong_count(line: Size, stated: Int, found: Size)
   | below_dug_depth(Burial, dug_depth: Int)
@@ -22,7 +26,8 @@ pub type Problem =
 pub type Verdict = review(List<Problem>) | assessed(Assessment)
 
 spec fn listing_is_sound(listing: Listing, burial_count: Int) -> Bool {
-  not (listing.tenure.end is :last_day(last) and last < listing.tenure.start)
+  listing.dug_depth <= max_dug_depth
+    and not (listing.tenure.end is :last_day(last) and last < listing.tenure.start)
     and not (listing.burial_count is some(stated) and stated != burial_count)
 }
 
@@ -68,6 +73,8 @@ pub spec fn is_sound(grave: Grave, rules: Rules, date: Date) -> Bool {
 // Whether a problem is a real fault in a grave's listing, and quotes that listing.
 spec fn is_listing_fault(problem: Problem, listing: Listing, burial_count: Int) -> Bool {
   match problem {
+    :too_deep(line, dug_depth) =>
+      line == listing.line and dug_depth == listing.dug_depth and dug_depth > max_dug_depth
     :tenure_backward(line, start, last) => line == listing.line
       and listing.tenure == Tenure { start, end: :last_day(last) }
       and last < start
@@ -143,6 +150,7 @@ fn listing_problems(listing: Listing, burial_count: Size) -> List<Problem> {
   }
 
   var problems = List<Problem>()
+  if listing.dug_depth > max_dug_depth { problems.push(:too_deep(listing.line, listing.dug_depth)) }
   if listing.tenure.end is :last_day(last) and last < listing.tenure.start {
     problems.push(:tenure_backward(listing.line, listing.tenure.start, last))
   }
