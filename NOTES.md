@@ -9,11 +9,8 @@
       ",",A2,coffin,2026-01-01,240,,,"
 
   So a row is also refused if it has a whole row's commas on each side of a line break. A real row
-  meets that only with a cell of several lines between others that have many commas.
-- What should an entry say if the tenure is current, but will end before the rest is over? The rest is
-  then the only reason given, so the ticket for the Later line asks for one. But it would promise a day
-  on which nobody holds the right to bury, against rule 1, so there's no line. Would you like other
-  words there, such as that the tenure has to be renewed first?
+  meets that only with a cell of several lines between others that have many commas. Even so, rule 15
+  can't be kept if the header and every row are joined alike, as that reads as a sound, wider file.
 
 ## Rules that must always hold
 1. No family is promised space unless someone holds the right to bury there on the proposed date.
@@ -44,6 +41,7 @@
 - Urns are lifted only for a coffin, and all together: never just those that are in its way.
 - A refusal says that the top level is full even if more ashes there would lack their soil too.
 - A Space line looks only at depth, so it's given even if the tenure will end before the rest does.
+- If the tenure will end before the rest does, no other words take the Later line's place.
 - A Later line is given even if its day is the tenure's last, and doesn't say when the tenure ends.
 - A count of urns has commas from 1,000 up, as the report's other counts do.
 - Soil is required only above the new burial, so ashes may lie in the soil that covers a coffin.
@@ -58,12 +56,14 @@
 - A row names no grave if that cell is blank, or has only invisible characters and marks, such as `"`,
   `?` or `-`.
 - A line break in a cell is a line feed or a carriage return.
-- A burial on the proposed date itself counts as a past burial. Today's date plays no part.
+- A burial on the proposed date itself counts as a past burial.
+- If `--date` is given twice, the last one is used.
 - Past burials aren't judged by today's rest period or soil cover, since the rules may have changed.
 - A grave's contradictions are looked for once it's listed exactly once and all its cells can be
   read, so mending one problem may bring up another.
 - The records don't give a past burial's height, so it's taken from today's rules. Two coffins that
   lie closer than that, or an urn inside a coffin's depth, go for review as an overlap.
+- Urns aren't checked against each other, so a row that's typed twice counts as two urns.
 - A review lists at most one overlap or out-of-order burial for each coffin.
 - A grave that `--grave` names and neither file has goes for review. It's neither listed nor
   unlisted, so it's like no other grave.

@@ -47,9 +47,7 @@ coffin or urn.
 
 If the register says how many burials each grave holds, put that in `burial_count`. Without it, a
 burial that was left out of the burials file can't be noticed, and each answer says that the count
-wasn't checked. A burials file with **no burials at all**, as a failed export can leave, is refused if
-the graves file lists any grave and has no `burial_count` column. Blank rows aren't burials. A count
-of 0 confirms that a grave is empty.
+wasn't checked.
 
 | Rule | Meaning |
 |-|-|
@@ -128,15 +126,20 @@ Any run of white space is then taken as one space, or as none at either end. `i`
 one letter, but other accents count. Names that then match are one grave, in both files and for
 `--grave`. `A 1` and `A1` still differ. A name is printed as it was first written.
 
-**Which names are alike.** Starting from the name as it's read above, the leading zeros come off each run of the digits 0 to 9 (a run of only zeros
-keeps one), then all but letters and digits is dropped, and case is ignored. So `A 1` and `a-01` are
-like `A1`, and `A10` and `É1` are not. No burial is moved, and listed graves that are only like each
-other, such as `1-11` and `11-1`, are decided separately. Any other misspelling, such as `ditto`, gets
-only the warning about unlisted graves, so the grave that was meant can still be approved. The
-same goes for a slip in front of a zero inside a number: `A1 05` is like `A15`, and not like `A105`.
+**Which names are alike.** Starting from the name as it's read above, the leading zeros come off each
+run of the digits 0 to 9 (a run of only zeros keeps one), and then all but letters and digits is
+dropped. So `A 1` and `a-01` are like `A1`, and `A10` and `É1` are not. No burial is moved, and listed
+graves that are only like each other, such as `1-11` and `11-1`, are decided separately.
 
-No report is printed if a required rule or column is missing, a row has the wrong number of cells, or
+## When a file is refused
+A refusal prints no report and exits with 2, with `--grave` too.
+
+A file is refused if a required rule or column is missing, a row has the wrong number of cells, or
 a row names no grave, since such a row could belong to any of them.
+
+A burials file with **no burials at all**, as a failed export can leave, is refused if the graves file
+lists any grave and has no `burial_count` column. Blank rows aren't burials. With that column each
+grave is decided as usual, and a count of 0 confirms that it's empty.
 
 Stray quote marks, such as dittos (`"`), can join one row to the next. So a file is refused if **any
 cell has both a line break and a comma**. That goes for all three files, for headers, and for real
@@ -147,6 +150,20 @@ could be two rows that dittos have joined, and it's refused in the same way.
 
 NOTES.md has the finer rules.
 
+## What can still be missed
+Each of these can have a grave approved that shouldn't be.
+- **Some burials were lost, but not all.** Only `burial_count` shows that. A file that's cut inside its
+  last cell can also change its meaning, as when `rest_years,20` becomes `rest_years,2`.
+- **Stray quote marks join rows without a comma in the cell that joins them,** in one of two rare ways.
+  Either a row was also typed without some of its cells, or the header and every row are joined alike,
+  so that the file just seems to have more columns.
+- **A name is misspelled in some other way,** such as `ditto`, `12.0` for `12`, a Cyrillic or full-width
+  `A`, a lost accent, or two names in one cell. So is a slip in front of a zero: `A1 05` is like `A15`,
+  and not like `A105`. These get only the warning about unlisted graves, and not even that if the
+  graves file lists both spellings.
+- **A depth is wrong, but the dug depth is at most 500 cm,** and the grave's depths agree with each other.
+- **The year in `--date` is wrong.** Today's date plays no part, so check the report's first line.
+
 ## What's proved, and what's tested
 The proofs cover the way from the rows of the graves and burials files to the facts in each entry, for
 any rows, rules and date. The steps before and after that are only tested, so **everything that's
@@ -156,7 +173,7 @@ called proved below relies on these:**
   row or a date to be what Stet's libraries say it is, so they don't cover a row that stray quote marks
   have hidden.
 - **Comparing names:** which are the same grave, and which are alike. To the proofs, a burial under a
-  name that doesn't match is another grave's. REVIEWS.md has names for which that goes wrong.
+  name that doesn't match is another grave's.
 - **Writing the report:** its words, order and totals, that each fact is printed (the Later, Lift and
   Space lines too), and the exit codes.
 
@@ -166,10 +183,13 @@ called proved below relies on these:**
 - The full report has one entry for each grave that either file names, and no others. `--grave` gives
   the same entry for each grave that's asked for.
 - The report warns of unlisted graves exactly when there are some.
+- If the burials file has no burials, no grave is approved unless its `burial_count` is 0. Just when
+  such a file is refused is only tested.
 
 **Proved of reviews**
 - A grave goes for review exactly when it has one of the faults listed above. It's then given at least
   one reason, and no approval or later day.
+- No grave is approved if it's dug, or has a burial, deeper than 500 cm.
 - Each reason is true of the grave, and has the dates and depths of the rows at fault.
 - Once a grave is listed exactly once and its cells can be read, every contradiction is given, except
   that some overlaps and out-of-order burials may be left out.
@@ -203,5 +223,6 @@ called proved below relies on these:**
 **The tests.** One test makes up hundreds of cemeteries, with varied rules, dates and mistakes, and
 compares every line that the command prints, with and without `--grave`, with an independent model's.
 Another compares the headings of some 19,000 small graves with a second model's, and a script runs
-500,000 graves with a million burials. Arithmetic and indexes are checked at run time where they
-aren't proved safe.
+500,000 graves with a million burials. Others put every Unicode character in a name, and type tens of
+thousands of files with stray quote marks, each of which has to be refused or lose no row. Arithmetic
+and indexes are checked at run time where they aren't proved safe.

@@ -1,4 +1,6 @@
 # Reviews
+Both bugs below have since been fixed, and items 1, 9 and 12 have become rules. The owner settled the
+other items as the program behaves. README.md and NOTES.md say what holds today.
 
 ## 2027-01-06, of commit 9803690
 One bug was found. Unless a case says otherwise, it uses example/rules.csv, `--date 2027-03-01`, and
