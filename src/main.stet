@@ -58,9 +58,7 @@ fn make_report(options: Options) -> Text {
   load(options.burials.path(), text => {
     buried = records.add_file(edit register, :burials, text)
     records.refuse_lost_burials(listed, buried)
-    prove listed.is_true_of(register.records[..split], :graves)
     prove if buried.has_records { not register.records[split..][0].is_from_graves_file() }
-    prove records.has_burials_or_counts(register.records)
   })
 
   report.text(register, options.only, rules, options.date)

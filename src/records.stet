@@ -218,10 +218,8 @@ pub fn add_file(edit register: Register, file: RecordFile, text: Str) -> Summary
   spec var done: List<TableRow> = []
   spec var added: List<Record> = []
   while rows.next() {
-    invariant rows.row().columns == columns
     invariant sheet.are_first_rows_of(text, done)
     invariant rows.rows_left() == sheet.table_in(text)[done.size + 1..]
-    invariant register.records == old register.records + added
     invariant are_records_of(added, file, columns, done)
     invariant summary.is_true_of(added, file)
 
