@@ -26,7 +26,8 @@
 - A file is refused if two columns have the same name, even if neither is read.
 - A row names no grave if that cell is blank, or has only invisible characters and marks, such as `"`,
   `?` or `-`.
-- A line break in a cell is a line feed or a carriage return.
+- A line break in a cell is a line feed or a carriage return. But a file whose rows end in a carriage
+  return alone is refused.
 - When a file is refused for having no burials, a row that can't be read still counts as a grave or a
   burial, and a `burial_count` column counts even if none of its cells can be read.
 - If `--date` is given twice, the last one is used.
