@@ -1,10 +1,10 @@
 // These tests run the real main on a simulated machine.
 import server/scenarios { CommandResult, run_command, start_command, write_file }
+import ./command/expected { resting_entry, usual_heading }
+import ./command/machine { listed, usual_arguments }
 import ./made_up { Cemetery }
 import ./model
 import ./samples { burials_header, graves_header, usual_rules_text }
-
-const usual_arguments = "graves.csv burials.csv --rules rules.csv --date 2027-03-01"
 
 // Runs a test's commands on a machine that has the usual rules, and these rows in its files.
 fn with_records(graves: Str, burials: Str, scene: fn()) {
@@ -74,248 +74,11 @@ test "burials in unlisted graves are warned of, even in a report on another" wit
   })
 }
 
-// Rows of the graves file for sound graves of 240 cm, whose tenure never ends.
-fn listed(names: [Str]) -> Text {
-  names.map(name => "{name},240,1920-01-01,perpetual\n").join("")
-}
-
-const usual_heading = """
-  Grave reuse report for a burial on 2027-03-01
-  A coffin takes 60 cm, with 90 cm of soil above.
-  Ashes take 30 cm, with 45 cm of soil above.
-  A coffin rests for 20 years. Ashes may be added during a rest.
-  """
-
 fn warning_of(names: Str) -> Text {
   """
     WARNING: burials are recorded in unlisted graves: {names}
     Check that none is a misspelling of a grave that you mean to offer.
     """
-}
-
-// The entry for an empty grave that's listed as above.
-fn empty_entry(name: Str) -> Text {
-  """
-    {name}: COFFIN OR ASHES
-      Coffin  yes, at a depth of 150 to 240 cm
-      Ashes   yes, at a depth of 75 to 240 cm
-      Tenure  current, and perpetual
-      Rest    none, as no coffin is on record
-      Depth   240 cm free of 240 cm dug, as no burial is on record
-      Count   not checked, as the graves file has no burial_count column
-      Space   ashes shallower than 180 cm would leave no room for a coffin
-    """
-}
-
-// The entry for such a grave with a coffin of 2026 at the bottom, on this line of the burials file.
-fn resting_entry(name: Str, line: Int) -> Text {
-  """
-    {name}: ASHES ONLY
-      Coffin  no: the rest isn't over
-      Ashes   yes, at a depth of 75 to 180 cm
-      Tenure  current, and perpetual
-      Rest    not over until 2046-01-01, for the coffin of 2026-01-01
-      Depth   180 cm free of 240 cm dug, above the coffin of 2026-01-01 at 240 cm (burials line {line})
-      Count   not checked, as the graves file has no burial_count column
-      Later   a coffin can be promised from 2046-01-01
-      Space   ashes shallower than 180 cm would leave no room for a coffin
-    """
-}
-
-test "a grave isn't approved while its latest coffin is under another spelling" with scenarios {
-  with_records(listed(["A1", "A10"]), "A1,coffin,1990-01-01,240\nA 1,coffin,2026-01-01,180", () => {
-    expected = """
-      {usual_heading}
-
-      {warning_of("A 1")}
-
-      A1: NEEDS REVIEW
-        - the unlisted grave "A 1" may be this one (burials line 3)
-
-      {empty_entry("A10")}
-
-      A 1: NEEDS REVIEW
-        - it isn't in the graves file, but is on burials line 3
-
-      3 graves (coffin or ashes: 1, coffin only: 0, ashes only: 0, neither: 0, needs review: 2)
-
-      """
-    expect run_command(usual_arguments) == CommandResult { stdout: expected }
-  })
-}
-
-test "each other spelling is given after the other reasons, with --grave too" with scenarios {
-  burials = """
-    A1,coffin,1990-01-01,270
-    a-01,coffin,2026,180
-    A.1,ashes,2020-01-01,75
-    A-01,ashes,2026-05-01,75
-    """
-  with_records(listed(["A1", "A2"]), burials, () => {
-    expected = """
-      {usual_heading}
-
-      {warning_of("a-01, A.1")}
-
-      A1: NEEDS REVIEW
-        - deeper than the dug depth of 240 cm: the coffin of 1990-01-01 at 270 cm (burials line 2)
-        - the unlisted grave "a-01" may be this one (burials line 3)
-        - the unlisted grave "A.1" may be this one (burials line 4)
-
-      1 grave (coffin or ashes: 0, coffin only: 0, ashes only: 0, neither: 0, needs review: 1)
-
-      """
-    expect run_command("{usual_arguments} --grave a1") == CommandResult { stdout: expected }
-  })
-}
-
-test "only a listed grave is told of another spelling, and only a row makes one" with scenarios {
-  graves = "A1,,1920-01-01,perpetual\n{listed(["B1", "B1", "C1"])}"
-  with_records(graves, "\"A\n1\",,,\nA.1,ashes,2020-01-01,75\nb01,,,", () => {
-    asked = ["A.1", "A1", "A/1", "B1", "C.1", "C1"].map(name => " --grave {name}").join("")
-    expect run_command(usual_arguments + asked).stdout.split_text("\n\n").list()[2..8] == [
-      "A.1: NEEDS REVIEW\n  - it isn't in the graves file, but is on burials line 4",
-      "A1: NEEDS REVIEW\n  - dug_depth_cm is missing (graves line 2)\n"
-        + "  - the unlisted grave \"A\u{fffd}1\" may be this one (burials line 2)\n"
-        + "  - the unlisted grave \"A.1\" may be this one (burials line 4)",
-      "A/1: NEEDS REVIEW\n  - it isn't in the graves file",
-      "B1: NEEDS REVIEW\n  - it's listed more than once (graves lines 3, 4)\n"
-        + "  - the unlisted grave \"b01\" may be this one (burials line 5)",
-      "C.1: NEEDS REVIEW\n  - it isn't in the graves file",
-      empty_entry("C1"),
-    ]
-  })
-}
-
-test "listed graves that are alike are decided, unless an unlisted one is too" with scenarios {
-  graves = listed(["1-11", "11-1", "2-22", "22-2"])
-  with_records(graves, "1-11,coffin,1990-01-01,240\n222,coffin,2026-01-01,240", () => {
-    expected = """
-      {usual_heading}
-
-      {warning_of("222")}
-
-      1-11: COFFIN OR ASHES
-        Coffin  yes, at a depth of 150 to 180 cm
-        Ashes   yes, at a depth of 75 to 180 cm
-        Tenure  current, and perpetual
-        Rest    over since 2010-01-01, for the coffin of 1990-01-01
-        Depth   180 cm free of 240 cm dug, above the coffin of 1990-01-01 at 240 cm (burials line 2)
-        Count   not checked, as the graves file has no burial_count column
-        Space   ashes shallower than 180 cm would leave no room for a coffin
-
-      {empty_entry("11-1")}
-
-      2-22: NEEDS REVIEW
-        - the unlisted grave "222" may be this one (burials line 3)
-
-      22-2: NEEDS REVIEW
-        - the unlisted grave "222" may be this one (burials line 3)
-
-      222: NEEDS REVIEW
-        - it isn't in the graves file, but is on burials line 3
-
-      5 graves (coffin or ashes: 2, coffin only: 0, ashes only: 0, neither: 0, needs review: 3)
-
-      """
-    expect run_command(usual_arguments) == CommandResult { stdout: expected }
-  })
-}
-
-test "leading zeros don't tell names apart, but other zeros and letters do" with scenarios {
-  burials = "7,coffin,2026-01-01,240\nÖ1,coffin,2026-01-01,240\nditto,ashes,2026-02-01,75"
-  with_records(listed(["007", "70", "É1"]), burials, () => {
-    expected = """
-      {usual_heading}
-
-      {warning_of("7, Ö1, ditto")}
-
-      007: NEEDS REVIEW
-        - the unlisted grave "7" may be this one (burials line 2)
-
-      {empty_entry("70")}
-
-      {empty_entry("É1")}
-
-      7: NEEDS REVIEW
-        - it isn't in the graves file, but is on burials line 2
-
-      Ö1: NEEDS REVIEW
-        - it isn't in the graves file, but is on burials line 3
-
-      ditto: NEEDS REVIEW
-        - it isn't in the graves file, but is on burials line 4
-
-      6 graves (coffin or ashes: 2, coffin only: 0, ashes only: 0, neither: 0, needs review: 4)
-
-      """
-    expect run_command(usual_arguments) == CommandResult { stdout: expected }
-  })
-}
-
-test "names that differ only in invisible characters or spaces are one grave" with scenarios {
-  graves = listed(["A1", "A1\u{200b}", "B 1", "B  1", "C 1", "C1", "D1"])
-  burials = ["A1\u{200b}", "C\u{a0}1", "\u{200b} D\u{ad}1"]
-    .map(name => "{name},coffin,2026-01-01,240\n")
-    .join("")
-  with_records(graves, burials, () => {
-    expected = """
-      {usual_heading}
-
-      A1: NEEDS REVIEW
-        - it's listed more than once (graves lines 2, 3)
-
-      B 1: NEEDS REVIEW
-        - it's listed more than once (graves lines 4, 5)
-
-      {resting_entry("C 1", line: 3)}
-
-      {empty_entry("C1")}
-
-      {resting_entry("D1", line: 4)}
-
-      5 graves (coffin or ashes: 1, coffin only: 0, ashes only: 2, neither: 0, needs review: 2)
-
-      """
-    expect run_command(usual_arguments) == CommandResult { stdout: expected }
-
-    asked = ["a\u{2060}1", "B\u{a0}1", "c  1", "C1", "D1 \u{200b}", "d1"]
-    expect run_command(usual_arguments + asked.map(name => " --grave '{name}'").join(""))
-      == CommandResult { stdout: expected }
-  })
-}
-
-test "a name with a Turkish i keeps its coffin in capitals" with scenarios {
-  graves = listed(["Çamlık 4", "Gazi 4", "Işık 1", "IŞIK 1", "Sarı 2"])
-  burials = """
-    ÇAMLIK 4,coffin,2026-01-01,240
-    GAZİ 4,coffin,2026-01-01,240
-    SARI-02,coffin,2026-01-01,240
-    """
-  with_records(graves, burials, () => {
-    expected = """
-      {usual_heading}
-
-      {warning_of("SARI-02")}
-
-      {resting_entry("Çamlık 4", line: 2)}
-
-      {resting_entry("Gazi 4", line: 3)}
-
-      Işık 1: NEEDS REVIEW
-        - it's listed more than once (graves lines 4, 5)
-
-      Sarı 2: NEEDS REVIEW
-        - the unlisted grave "SARI-02" may be this one (burials line 4)
-
-      SARI-02: NEEDS REVIEW
-        - it isn't in the graves file, but is on burials line 4
-
-      5 graves (coffin or ashes: 0, coffin only: 0, ashes only: 2, neither: 0, needs review: 3)
-
-      """
-    expect run_command(usual_arguments) == CommandResult { stdout: expected }
-  })
 }
 
 test "a burial from before the cemetery opened doesn't count as long rested" with scenarios {
@@ -1235,7 +998,7 @@ test "a row may have line breaks in one cell and commas in another" with scenari
         Count   not checked, as the graves file has no burial_count column
         Space   ashes shallower than 180 cm would leave no room for a coffin
 
-      {resting_entry("A2", line: 4)}
+      {resting_entry("A2", line: 4).text()}
 
       2 graves (coffin or ashes: 1, coffin only: 0, ashes only: 1, neither: 0, needs review: 0)
 

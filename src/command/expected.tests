@@ -1,0 +1,123 @@
+// Spells out what the command should print. A test starts from one of the common entries, and gives
+// just the lines that differ. None of this uses the code that writes the real report.
+import server/scenarios { CommandResult }
+
+pub const usual_heading = """
+  Grave reuse report for a burial on 2027-03-01
+  A coffin takes 60 cm, with 90 cm of soil above.
+  Ashes take 30 cm, with 45 cm of soil above.
+  A coffin rests for 20 years. Ashes may be added during a rest.
+  """
+
+// A grave's entry, without each line's label. A line that's empty isn't printed.
+pub data Entry {
+  name: Text,
+  outcome: Text,
+  reasons: List<Text> = [],
+  coffin: Text = "",
+  ashes: Text = "",
+  tenure: Text = "",
+  rest: Text = "",
+  depth: Text = "",
+  count: Text = "",
+  later: Text = "",
+  lift: List<Text> = [],
+  space: Text = "",
+}
+
+fn labeled(label: Str, line: Str) -> Text {
+  if line.is_empty() { "" } else { "\n  {label.pad_end(8)}{line}" }
+}
+
+pub fn Entry.text(self) -> Text {
+  "{@name}: {@outcome}"
+    + @reasons.map(reason => "\n  - {reason}").join("")
+    + labeled("Coffin", @coffin)
+    + labeled("Ashes", @ashes)
+    + labeled("Tenure", @tenure)
+    + labeled("Rest", @rest)
+    + labeled("Depth", @depth)
+    + labeled("Count", @count)
+    + labeled("Later", @later)
+    + @lift.map(urn => labeled("Lift", urn)).join("")
+    + labeled("Space", @space)
+}
+
+pub fn review_entry(name: Str, reasons: [Str]) -> Entry {
+  Entry { name, outcome: "NEEDS REVIEW", reasons: reasons.map(reason => Text(reason)) }
+}
+
+// An empty grave of 240 cm, whose tenure never ends.
+pub fn empty_entry(name: Str) -> Entry {
+  Entry {
+    name,
+    outcome: "COFFIN OR ASHES",
+    coffin: "yes, at a depth of 150 to 240 cm",
+    ashes: "yes, at a depth of 75 to 240 cm",
+    tenure: "current, and perpetual",
+    rest: "none, as no coffin is on record",
+    depth: "240 cm free of 240 cm dug, as no burial is on record",
+    count: "not checked, as the graves file has no burial_count column",
+    space: "ashes shallower than 180 cm would leave no room for a coffin",
+  }
+}
+
+// Such a grave with a rested coffin at the bottom, which is on this line of the burials file.
+pub fn rested_entry(
+  name: Str,
+  line: Int,
+  buried: Str = "1990-01-01",
+  since: Str = "2010-01-01",
+) -> Entry {
+  Entry {
+    ..empty_entry(name),
+    coffin: "yes, at a depth of 150 to 180 cm",
+    ashes: "yes, at a depth of 75 to 180 cm",
+    rest: "over since {since}, for the coffin of {buried}",
+    depth: "180 cm free of 240 cm dug, above the coffin of {buried} at 240 cm (burials line {line})",
+  }
+}
+
+// The same, while that coffin is still resting.
+pub fn resting_entry(
+  name: Str,
+  line: Int,
+  buried: Str = "2026-01-01",
+  until: Str = "2046-01-01",
+) -> Entry {
+  Entry {
+    ..rested_entry(name, line, buried),
+    outcome: "ASHES ONLY",
+    coffin: "no: the rest isn't over",
+    rest: "not over until {until}, for the coffin of {buried}",
+    later: "a coffin can be promised from {until}",
+  }
+}
+
+fn totals_of(entries: [Entry]) -> Text {
+  outcomes = ["coffin or ashes", "coffin only", "ashes only", "neither", "needs review"]
+  counts = outcomes.map(outcome => {
+    "{outcome}: {entries.count(entry => entry.outcome == outcome.upper_ascii())}"
+  })
+
+  "{entries.size} {if entries.size == 1 { "grave" } else { "graves" }} ({counts.join(", ")})"
+}
+
+// A whole report. `unlisted` has the names that its warning gives, if it has one.
+pub fn report_of(
+  entries: [Entry],
+  heading: Str = usual_heading,
+  unlisted: Str = "",
+) -> CommandResult {
+  var blocks: List<Text> = [heading]
+  if not unlisted.is_empty() {
+    blocks.push("""
+      WARNING: burials are recorded in unlisted graves: {unlisted}
+      Check that none is a misspelling of a grave that you mean to offer.
+      """)
+  }
+
+  for entry in entries { blocks.push(entry.text()) }
+  blocks.push(totals_of(entries))
+  CommandResult { stdout: blocks.join("\n\n") + "\n" }
+}
