@@ -4,7 +4,7 @@ import ./command/expected { resting_entry, usual_heading }
 import ./command/machine { listed, usual_arguments }
 import ./made_up { Cemetery }
 import ./model
-import ./samples { burials_header, graves_header, usual_rules_text }
+import ./samples { burials_header, graves_header, rules_with, usual_rules_text }
 
 // Runs a test's commands on a machine that has the usual rules, and these rows in its files.
 fn with_records(graves: Str, burials: Str, scene: fn()) {
@@ -469,11 +469,9 @@ test "lifted urns go back in shared levels, and tenure and the rest still apply"
     C5,coffin,1990-01-01,180
     """
   with_records(graves, burials, () => {
-    write_file(
-      "rules.csv",
-      usual_rules_text.replace("yes", "no")
-        + "\nopened_on,1921-05-02\nlift_urns,yes\nurns_per_level,2",
-    )
+    write_file("rules.csv", rules_with([
+      "ashes_during_rest,no", "opened_on,1921-05-02", "lift_urns,yes", "urns_per_level,2",
+    ]))
     expected = """
       Grave reuse report for a burial on 2027-03-01
       A coffin takes 60 cm, with 90 cm of soil above.
@@ -652,7 +650,7 @@ test "a Later line names just the kinds that only the rest holds back" with scen
     B3,ashes,2020-05-01,75
     """
   with_records(graves, burials, () => {
-    write_file("rules.csv", usual_rules_text.replace("yes", "no"))
+    write_file("rules.csv", rules_with(["ashes_during_rest,no"]))
     expected = """
       Grave reuse report for a burial on 2027-03-01
       A coffin takes 60 cm, with 90 cm of soil above.
@@ -755,7 +753,7 @@ test "a Later line gives the Rest line's day, after a leap day too" with scenari
     D3,coffin,2004-02-29,240
     """
   with_records(graves, burials, () => {
-    write_file("rules.csv", usual_rules_text.replace("20", "25"))
+    write_file("rules.csv", rules_with(["rest_years,25"]))
     expected = """
       Grave reuse report for a burial on 2027-03-01
       A coffin takes 60 cm, with 90 cm of soil above.
@@ -813,10 +811,9 @@ test "a Later line counts on sharing and lifting, but brings no Lift lines" with
     E3,ashes,2021-05-01,75
     """
   with_records(graves, burials, () => {
-    write_file(
-      "rules.csv",
-      usual_rules_text.replace("yes", "no") + "\nurns_per_level,2\nlift_urns,yes",
-    )
+    write_file("rules.csv", rules_with([
+      "ashes_during_rest,no", "urns_per_level,2", "lift_urns,yes",
+    ]))
     expected = """
       Grave reuse report for a burial on 2027-03-01
       A coffin takes 60 cm, with 90 cm of soil above.
@@ -861,7 +858,7 @@ test "there's no Later line for a day after the year 9999" with scenarios {
     F2,coffin,2000-01-01,240
     """
   with_records(graves, burials, () => {
-    write_file("rules.csv", usual_rules_text.replace("20", "8000"))
+    write_file("rules.csv", rules_with(["rest_years,8000"]))
     expected = """
       Grave reuse report for a burial on 2027-03-01
       A coffin takes 60 cm, with 90 cm of soil above.

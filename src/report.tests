@@ -2,7 +2,7 @@
 import ./records
 import ./register { Register }
 import ./rules_file
-import ./samples { burials_header, day, graves_header, usual_rules_text }
+import ./samples { burials_header, day, graves_header, rules_with, usual_rules_text }
 
 fn report_on(graves: Str, burials: Str, rules: Str) -> Text {
   var register = Register.new()
@@ -93,9 +93,10 @@ fn small_plots() -> List<Plot> {
 
 test "every small grave gets the heading that the model gives it" {
   (ashes_cover, ashes_during_rest) = each((60, true), (150, false))
-  rules = usual_rules_text
-    .replace("45", "{ashes_cover}")
-    .replace("yes", if ashes_during_rest { "yes" } else { "no" })
+  rules = rules_with([
+    "ashes_cover_cm,{ashes_cover}",
+    "ashes_during_rest,{if ashes_during_rest { "yes" } else { "no" }}",
+  ])
 
   var graves = "{graves_header}", burials = "{burials_header}", expected = List<Text>()
   for number, plot in small_plots() {

@@ -23,6 +23,15 @@ pub const usual_rules_text = """
   ashes_during_rest,yes
   """
 
+// The usual rules file with these rows. Each replaces its rule's usual row, or else goes at the
+// end.
+pub fn rules_with(rows: [Str]) -> Text {
+  var by_rule = Map<Text, Text>()
+  for row in usual_rules_text.lines() { by_rule[row.cut(',').0] = row }
+  for row in rows { by_rule[row.cut(',').0] = row }
+  by_rule.values().join("\n")
+}
+
 pub const graves_header = "grave,dug_depth_cm,tenure_start,tenure_end\n"
 pub const burials_header = "grave,kind,date,depth_cm\n"
 
