@@ -156,433 +156,6 @@ test "without an opening date, no date is too early" with scenarios {
   })
 }
 
-test "approved ashes say where they'd take the last coffin space" with scenarios {
-  graves = """
-    E1,240,1950-01-01,perpetual
-    E2,179,1950-01-01,perpetual
-    E3,149,1950-01-01,perpetual
-    E4,240,1950-01-01,2020-05-31
-    """
-  burials = """
-    E1,coffin,2015-04-20,240
-    """
-  with_records(graves, burials, () => {
-    expected = """
-      {usual_heading}
-
-      E1: ASHES ONLY
-        Coffin  no: the rest isn't over
-        Ashes   yes, at a depth of 75 to 180 cm
-        Tenure  current, and perpetual
-        Rest    not over until 2035-04-20, for the coffin of 2015-04-20
-        Depth   180 cm free of 240 cm dug, above the coffin of 2015-04-20 at 240 cm (burials line 2)
-        Count   not checked, as the graves file has no burial_count column
-        Later   a coffin can be promised from 2035-04-20
-        Space   ashes shallower than 180 cm would leave no room for a coffin
-
-      E2: COFFIN OR ASHES
-        Coffin  yes, at a depth of 150 to 179 cm
-        Ashes   yes, at a depth of 75 to 179 cm
-        Tenure  current, and perpetual
-        Rest    none, as no coffin is on record
-        Depth   179 cm free of 179 cm dug, as no burial is on record
-        Count   not checked, as the graves file has no burial_count column
-        Space   these ashes would leave no room for a coffin
-
-      E3: ASHES ONLY
-        Coffin  no: too little depth, as 150 cm is needed
-        Ashes   yes, at a depth of 75 to 149 cm
-        Tenure  current, and perpetual
-        Rest    none, as no coffin is on record
-        Depth   149 cm free of 149 cm dug, as no burial is on record
-        Count   not checked, as the graves file has no burial_count column
-
-      E4: NEITHER
-        Coffin  no: the tenure isn't current
-        Ashes   no: the tenure isn't current
-        Tenure  ended on 2020-05-31
-        Rest    none, as no coffin is on record
-        Depth   240 cm free of 240 cm dug, as no burial is on record
-        Count   not checked, as the graves file has no burial_count column
-
-      4 graves (coffin or ashes: 1, coffin only: 0, ashes only: 2, neither: 1, needs review: 0)
-
-      """
-    expect run_command(usual_arguments) == CommandResult { stdout: expected }
-  })
-}
-
-test "ashes may go beside the urns on the top level" with scenarios {
-  graves = """
-    A1,240,1950-01-01,perpetual
-    A2,240,1950-01-01,perpetual
-    A3,240,1950-01-01,perpetual
-    A4,240,1950-01-01,perpetual
-    A5,240,1950-01-01,perpetual
-    A6,240,1950-01-01,perpetual
-    """
-  burials = """
-    A1,coffin,1990-01-01,240
-    A1,ashes,2000-05-01,75
-    A1,ashes,2001-05-01,75
-    A2,coffin,1990-01-01,240
-    A2,ashes,2000-05-01,120
-    A3,coffin,1990-01-01,240
-    A3,ashes,2000-05-01,75
-    A3,ashes,2001-05-01,75
-    A3,ashes,2002-05-01,75
-    A3,ashes,2003-05-01,75
-    A3,ashes,2004-05-01,75
-    A4,coffin,1990-01-01,240
-    A4,ashes,2000-05-01,60
-    A5,coffin,1990-01-01,240
-    A5,ashes,2000-05-01,105
-    A5,ashes,2001-05-01,90
-    A5,ashes,2002-05-01,75
-    A5,ashes,2003-05-01,104
-    A6,coffin,1990-01-01,240
-    A6,ashes,2000-05-01,180
-    """
-  with_records(graves, burials, () => {
-    write_file("rules.csv", usual_rules_text + "\nurns_per_level,4")
-    expected = """
-      {usual_heading}
-      Up to 4 urns may share a level.
-
-      A1: ASHES ONLY
-        Coffin  no: too little depth, as 150 cm is needed
-        Ashes   yes, at a depth of 75 cm beside 2 urns
-        Tenure  current, and perpetual
-        Rest    over since 2010-01-01, for the coffin of 1990-01-01
-        Depth   45 cm free of 240 cm dug, above the ashes of 2000-05-01 at 75 cm (burials line 3)
-        Count   not checked, as the graves file has no burial_count column
-
-      A2: ASHES ONLY
-        Coffin  no: too little depth, as 150 cm is needed
-        Ashes   yes, at a depth of 75 to 90 cm, or at 120 cm beside 1 urn
-        Tenure  current, and perpetual
-        Rest    over since 2010-01-01, for the coffin of 1990-01-01
-        Depth   90 cm free of 240 cm dug, above the ashes of 2000-05-01 at 120 cm (burials line 6)
-        Count   not checked, as the graves file has no burial_count column
-
-      A3: NEITHER
-        Coffin  no: too little depth, as 150 cm is needed
-        Ashes   no: too little depth, as 75 cm is needed, and the top level is full
-        Tenure  current, and perpetual
-        Rest    over since 2010-01-01, for the coffin of 1990-01-01
-        Depth   45 cm free of 240 cm dug, above the ashes of 2000-05-01 at 75 cm (burials line 8)
-        Count   not checked, as the graves file has no burial_count column
-
-      A4: NEITHER
-        Coffin  no: too little depth, as 150 cm is needed
-        Ashes   no: too little depth, as 75 cm is needed
-        Tenure  current, and perpetual
-        Rest    over since 2010-01-01, for the coffin of 1990-01-01
-        Depth   30 cm free of 240 cm dug, above the ashes of 2000-05-01 at 60 cm (burials line 14)
-        Count   not checked, as the graves file has no burial_count column
-
-      A5: ASHES ONLY
-        Coffin  no: too little depth, as 150 cm is needed
-        Ashes   yes, at a depth of 75 cm beside 3 urns
-        Tenure  current, and perpetual
-        Rest    over since 2010-01-01, for the coffin of 1990-01-01
-        Depth   45 cm free of 240 cm dug, above the ashes of 2002-05-01 at 75 cm (burials line 18)
-        Count   not checked, as the graves file has no burial_count column
-
-      A6: COFFIN OR ASHES
-        Coffin  yes, at a depth of 150 cm
-        Ashes   yes, at a depth of 75 to 150 cm, or at 180 cm beside 1 urn
-        Tenure  current, and perpetual
-        Rest    over since 2010-01-01, for the coffin of 1990-01-01
-        Depth   150 cm free of 240 cm dug, above the ashes of 2000-05-01 at 180 cm (burials line 21)
-        Count   not checked, as the graves file has no burial_count column
-        Space   ashes shallower than 180 cm would leave no room for a coffin
-
-      6 graves (coffin or ashes: 1, coffin only: 0, ashes only: 3, neither: 2, needs review: 0)
-
-      """
-    expect run_command(usual_arguments) == CommandResult { stdout: expected }
-  })
-}
-
-test "the rules for urns change nothing if they're 1 and no" with scenarios {
-  graves = """
-    D1,270,1950-01-01,perpetual
-    D5,240,1950-01-01,perpetual
-    """
-  burials = """
-    D1,coffin,1982-02-10,270
-    D1,ashes,1990-04-02,75
-    D1,coffin,2003-09-15,210
-    D5,coffin,1990-01-01,240
-    D5,ashes,2000-05-01,75
-    """
-  with_records(graves, burials, () => {
-    write_file("rules.csv", usual_rules_text + "\nurns_per_level,1\nlift_urns,no")
-    expected = """
-      {usual_heading}
-
-      D1: NEEDS REVIEW
-        - buried later but deeper: the coffin of 2003-09-15 at 210 cm (burials line 4) is beneath the ashes of 1990-04-02 at 75 cm (burials line 3)
-
-      D5: NEITHER
-        Coffin  no: too little depth, as 150 cm is needed
-        Ashes   no: too little depth, as 75 cm is needed
-        Tenure  current, and perpetual
-        Rest    over since 2010-01-01, for the coffin of 1990-01-01
-        Depth   45 cm free of 240 cm dug, above the ashes of 2000-05-01 at 75 cm (burials line 6)
-        Count   not checked, as the graves file has no burial_count column
-
-      2 graves (coffin or ashes: 0, coffin only: 0, ashes only: 0, neither: 1, needs review: 1)
-
-      """
-    expect run_command(usual_arguments) == CommandResult { stdout: expected }
-  })
-}
-
-test "urns are lifted for a coffin that doesn't fit as things lie" with scenarios {
-  graves = """
-    B1,240,1950-01-01,perpetual
-    B2,240,1950-01-01,perpetual
-    B3,240,1950-01-01,perpetual
-    B4,270,1950-01-01,perpetual
-    B5,240,1950-01-01,perpetual
-    B6,150,1950-01-01,perpetual
-    B7,210,1950-01-01,perpetual
-    """
-  burials = """
-    B1,coffin,1990-01-01,240
-    B1,ashes,2000-05-01,75
-    B2,coffin,1990-01-01,240
-    B2,ashes,2000-05-01,75
-    B2,ashes,2001-05-01,105
-    B3,coffin,1990-01-01,240
-    B3,ashes,2000-05-01,135
-    B3,ashes,2001-05-01,105
-    B3,ashes,2002-05-01,75
-    B4,ashes,1980-01-01,270
-    B4,coffin,1990-01-01,240
-    B4,ashes,2000-05-01,120
-    B5,coffin,1990-01-01,240
-    B5,ashes,2000-05-01,180
-    B6,ashes,2000-05-01,75
-    B7,coffin,1990-01-01,210
-    B7,ashes,2000-05-01,120
-    """
-  with_records(graves, burials, () => {
-    write_file("rules.csv", usual_rules_text + "\nlift_urns,yes")
-    expected = """
-      {usual_heading}
-      Urns may be lifted for a coffin.
-
-      B1: COFFIN ONLY
-        Coffin  yes, at a depth of 150 to 180 cm, after lifting 1 urn
-        Ashes   no: too little depth, as 75 cm is needed
-        Tenure  current, and perpetual
-        Rest    over since 2010-01-01, for the coffin of 1990-01-01
-        Depth   45 cm free of 240 cm dug, above the ashes of 2000-05-01 at 75 cm (burials line 3)
-        Count   not checked, as the graves file has no burial_count column
-        Lift    the ashes of 2000-05-01 at 75 cm (burials line 3)
-
-      B2: COFFIN ONLY
-        Coffin  yes, at a depth of 165 to 180 cm, after lifting 2 urns
-        Ashes   no: too little depth, as 75 cm is needed
-        Tenure  current, and perpetual
-        Rest    over since 2010-01-01, for the coffin of 1990-01-01
-        Depth   45 cm free of 240 cm dug, above the ashes of 2000-05-01 at 75 cm (burials line 5)
-        Count   not checked, as the graves file has no burial_count column
-        Lift    the ashes of 2000-05-01 at 75 cm (burials line 5)
-        Lift    the ashes of 2001-05-01 at 105 cm (burials line 6)
-
-      B3: NEITHER
-        Coffin  no: too little depth, as 150 cm is needed, and lifting urns won't make room
-        Ashes   no: too little depth, as 75 cm is needed
-        Tenure  current, and perpetual
-        Rest    over since 2010-01-01, for the coffin of 1990-01-01
-        Depth   45 cm free of 240 cm dug, above the ashes of 2002-05-01 at 75 cm (burials line 10)
-        Count   not checked, as the graves file has no burial_count column
-
-      B4: COFFIN OR ASHES
-        Coffin  yes, at a depth of 150 to 180 cm, after lifting 1 urn
-        Ashes   yes, at a depth of 75 to 90 cm
-        Tenure  current, and perpetual
-        Rest    over since 2010-01-01, for the coffin of 1990-01-01
-        Depth   90 cm free of 270 cm dug, above the ashes of 2000-05-01 at 120 cm (burials line 13)
-        Count   not checked, as the graves file has no burial_count column
-        Lift    the ashes of 2000-05-01 at 120 cm (burials line 13)
-
-      B5: COFFIN OR ASHES
-        Coffin  yes, at a depth of 150 cm
-        Ashes   yes, at a depth of 75 to 150 cm
-        Tenure  current, and perpetual
-        Rest    over since 2010-01-01, for the coffin of 1990-01-01
-        Depth   150 cm free of 240 cm dug, above the ashes of 2000-05-01 at 180 cm (burials line 15)
-        Count   not checked, as the graves file has no burial_count column
-
-      B6: COFFIN ONLY
-        Coffin  yes, at a depth of 150 cm, after lifting 1 urn
-        Ashes   no: too little depth, as 75 cm is needed
-        Tenure  current, and perpetual
-        Rest    none, as no coffin is on record
-        Depth   45 cm free of 150 cm dug, above the ashes of 2000-05-01 at 75 cm (burials line 16)
-        Count   not checked, as the graves file has no burial_count column
-        Lift    the ashes of 2000-05-01 at 75 cm (burials line 16)
-
-      B7: COFFIN OR ASHES
-        Coffin  yes, at a depth of 150 cm, after lifting 1 urn
-        Ashes   yes, at a depth of 75 to 90 cm
-        Tenure  current, and perpetual
-        Rest    over since 2010-01-01, for the coffin of 1990-01-01
-        Depth   90 cm free of 210 cm dug, above the ashes of 2000-05-01 at 120 cm (burials line 18)
-        Count   not checked, as the graves file has no burial_count column
-        Lift    the ashes of 2000-05-01 at 120 cm (burials line 18)
-        Space   these ashes would leave no room for a coffin
-
-      7 graves (coffin or ashes: 3, coffin only: 3, ashes only: 0, neither: 1, needs review: 0)
-
-      """
-    expect run_command(usual_arguments) == CommandResult { stdout: expected }
-  })
-}
-
-test "lifted urns go back in shared levels, and tenure and the rest still apply" with scenarios {
-  graves = """
-    C1,240,1950-01-01,perpetual
-    C2,240,1950-01-01,perpetual
-    C3,240,1950-01-01,2020-05-31
-    C4,210,1950-01-01,perpetual
-    C5,180,1950-01-01,perpetual
-    """
-  burials = """
-    C1,coffin,1990-01-01,240
-    C1,ashes,2000-05-01,105
-    C1,ashes,2001-05-01,105
-    C1,ashes,2002-05-01,75
-    C2,coffin,2015-04-20,240
-    C2,ashes,2020-05-01,75
-    C3,coffin,1990-01-01,240
-    C3,ashes,2000-05-01,75
-    C3,ashes,2001-05-01,75
-    C4,coffin,1990-01-01,210
-    C4,ashes,2000-05-01,75
-    C4,ashes,2001-05-01,75
-    C5,coffin,1990-01-01,180
-    """
-  with_records(graves, burials, () => {
-    write_file("rules.csv", rules_with([
-      "ashes_during_rest,no", "opened_on,1921-05-02", "lift_urns,yes", "urns_per_level,2",
-    ]))
-    expected = """
-      Grave reuse report for a burial on 2027-03-01
-      A coffin takes 60 cm, with 90 cm of soil above.
-      Ashes take 30 cm, with 45 cm of soil above.
-      A coffin rests for 20 years. Ashes may not be added during a rest.
-      Up to 2 urns may share a level.
-      Urns may be lifted for a coffin.
-      The cemetery opened on 1921-05-02.
-
-      C1: COFFIN OR ASHES
-        Coffin  yes, at a depth of 165 to 180 cm, after lifting 3 urns
-        Ashes   yes, at a depth of 75 cm beside 1 urn
-        Tenure  current, and perpetual
-        Rest    over since 2010-01-01, for the coffin of 1990-01-01
-        Depth   45 cm free of 240 cm dug, above the ashes of 2002-05-01 at 75 cm (burials line 5)
-        Count   not checked, as the graves file has no burial_count column
-        Lift    the ashes of 2000-05-01 at 105 cm (burials line 3)
-        Lift    the ashes of 2001-05-01 at 105 cm (burials line 4)
-        Lift    the ashes of 2002-05-01 at 75 cm (burials line 5)
-
-      C2: NEITHER
-        Coffin  no: the rest isn't over
-        Ashes   no: the rest isn't over
-        Tenure  current, and perpetual
-        Rest    not over until 2035-04-20, for the coffin of 2015-04-20
-        Depth   45 cm free of 240 cm dug, above the ashes of 2020-05-01 at 75 cm (burials line 7)
-        Count   not checked, as the graves file has no burial_count column
-        Later   a coffin or ashes can be promised from 2035-04-20
-
-      C3: NEITHER
-        Coffin  no: the tenure isn't current
-        Ashes   no: the tenure isn't current; too little depth, as 75 cm is needed, and the top level is full
-        Tenure  ended on 2020-05-31
-        Rest    over since 2010-01-01, for the coffin of 1990-01-01
-        Depth   45 cm free of 240 cm dug, above the ashes of 2000-05-01 at 75 cm (burials line 9)
-        Count   not checked, as the graves file has no burial_count column
-
-      C4: COFFIN ONLY
-        Coffin  yes, at a depth of 150 cm, after lifting 2 urns
-        Ashes   no: too little depth, as 75 cm is needed, and the top level is full
-        Tenure  current, and perpetual
-        Rest    over since 2010-01-01, for the coffin of 1990-01-01
-        Depth   45 cm free of 210 cm dug, above the ashes of 2000-05-01 at 75 cm (burials line 12)
-        Count   not checked, as the graves file has no burial_count column
-        Lift    the ashes of 2000-05-01 at 75 cm (burials line 12)
-        Lift    the ashes of 2001-05-01 at 75 cm (burials line 13)
-
-      C5: ASHES ONLY
-        Coffin  no: too little depth, as 150 cm is needed
-        Ashes   yes, at a depth of 75 to 120 cm
-        Tenure  current, and perpetual
-        Rest    over since 2010-01-01, for the coffin of 1990-01-01
-        Depth   120 cm free of 180 cm dug, above the coffin of 1990-01-01 at 180 cm (burials line 14)
-        Count   not checked, as the graves file has no burial_count column
-
-      5 graves (coffin or ashes: 1, coffin only: 1, ashes only: 1, neither: 2, needs review: 0)
-
-      """
-    expect run_command(usual_arguments) == CommandResult { stdout: expected }
-  })
-}
-
-test "a past lifting explains only a coffin that's wholly beneath an urn" with scenarios {
-  graves = """
-    D1,270,1950-01-01,perpetual
-    D2,240,1950-01-01,perpetual
-    D3,240,1950-01-01,perpetual
-    D4,240,1950-01-01,perpetual
-    """
-  burials = """
-    D1,coffin,1982-02-10,270
-    D1,ashes,1990-04-02,75
-    D1,coffin,2003-09-15,210
-    D2,coffin,1990-01-01,180
-    D2,ashes,2000-05-01,240
-    D3,ashes,1985-05-01,200
-    D3,coffin,1990-01-01,240
-    D4,coffin,1970-01-01,180
-    D4,coffin,1990-01-01,240
-    """
-  with_records(graves, burials, () => {
-    write_file("rules.csv", usual_rules_text + "\nlift_urns,yes")
-    expected = """
-      {usual_heading}
-      Urns may be lifted for a coffin.
-
-      D1: COFFIN ONLY
-        Coffin  yes, at a depth of 150 cm, after lifting 1 urn
-        Ashes   no: too little depth, as 75 cm is needed
-        Tenure  current, and perpetual
-        Rest    over since 2023-09-15, for the coffin of 2003-09-15
-        Depth   45 cm free of 270 cm dug, above the ashes of 1990-04-02 at 75 cm (burials line 3)
-        Count   not checked, as the graves file has no burial_count column
-        Lift    the ashes of 1990-04-02 at 75 cm (burials line 3)
-
-      D2: NEEDS REVIEW
-        - buried later but deeper: the ashes of 2000-05-01 at 240 cm (burials line 6) is beneath the coffin of 1990-01-01 at 180 cm (burials line 5)
-
-      D3: NEEDS REVIEW
-        - the coffin of 1990-01-01 at 240 cm (burials line 8) overlaps the ashes of 1985-05-01 at 200 cm (burials line 7)
-
-      D4: NEEDS REVIEW
-        - buried later but deeper: the coffin of 1990-01-01 at 240 cm (burials line 10) is beneath the coffin of 1970-01-01 at 180 cm (burials line 9)
-
-      4 graves (coffin or ashes: 0, coffin only: 1, ashes only: 0, neither: 0, needs review: 3)
-
-      """
-    expect run_command(usual_arguments) == CommandResult { stdout: expected }
-  })
-}
-
 test "a resting grave says from when a coffin can be promised" with scenarios {
   graves = """
     A1,240,1988-03-14,2063-03-13

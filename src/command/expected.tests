@@ -2,12 +2,18 @@
 // just the lines that differ. None of this uses the code that writes the real report.
 import server/scenarios { CommandResult }
 
-pub const usual_heading = """
-  Grave reuse report for a burial on 2027-03-01
-  A coffin takes 60 cm, with 90 cm of soil above.
-  Ashes take 30 cm, with 45 cm of soil above.
-  A coffin rests for 20 years. Ashes may be added during a rest.
+// The report's heading, by default for the usual rules. `more` has the optional rules' lines.
+pub fn heading_with(more: [Str] = [], rest_years: Str = "20", ashes: Str = "may") -> Text {
   """
+    Grave reuse report for a burial on 2027-03-01
+    A coffin takes 60 cm, with 90 cm of soil above.
+    Ashes take 30 cm, with 45 cm of soil above.
+    A coffin rests for {rest_years} years. Ashes {ashes} be added during a rest.
+    """
+    + more.map(line => "\n{line}").join("")
+}
+
+pub const usual_heading = heading_with()
 
 // A grave's entry, without each line's label. A line that's empty isn't printed.
 pub data Entry {
@@ -47,22 +53,23 @@ pub fn review_entry(name: Str, reasons: [Str]) -> Entry {
   Entry { name, outcome: "NEEDS REVIEW", reasons: reasons.map(reason => Text(reason)) }
 }
 
-// An empty grave of 240 cm, whose tenure never ends.
-pub fn empty_entry(name: Str) -> Entry {
+// An empty grave whose tenure never ends.
+pub fn empty_entry(name: Str, dug_depth: Int = 240) -> Entry {
   Entry {
     name,
     outcome: "COFFIN OR ASHES",
-    coffin: "yes, at a depth of 150 to 240 cm",
-    ashes: "yes, at a depth of 75 to 240 cm",
+    coffin: "yes, at a depth of 150 to {dug_depth} cm",
+    ashes: "yes, at a depth of 75 to {dug_depth} cm",
     tenure: "current, and perpetual",
     rest: "none, as no coffin is on record",
-    depth: "240 cm free of 240 cm dug, as no burial is on record",
+    depth: "{dug_depth} cm free of {dug_depth} cm dug, as no burial is on record",
     count: "not checked, as the graves file has no burial_count column",
     space: "ashes shallower than 180 cm would leave no room for a coffin",
   }
 }
 
-// Such a grave with a rested coffin at the bottom, which is on this line of the burials file.
+// Such a grave of 240 cm, with a rested coffin at the bottom that's on this line of the burials
+// file.
 pub fn rested_entry(
   name: Str,
   line: Int,
