@@ -156,328 +156,6 @@ test "without an opening date, no date is too early" with scenarios {
   })
 }
 
-test "a resting grave says from when a coffin can be promised" with scenarios {
-  graves = """
-    A1,240,1988-03-14,2063-03-13
-    A2,240,2015-04-17,2065-04-16
-    A3,300,1980-01-01,perpetual
-    """
-  burials = """
-    A1,coffin,1988-03-18,240
-    A2,coffin,2015-04-20,240
-    A3,coffin,2010-09-06,240
-    A3,coffin,1981-02-03,300
-    A3,ashes,2024-06-01,180
-    """
-  with_records(graves, burials, () => {
-    expected = """
-      {usual_heading}
-
-      A1: COFFIN OR ASHES
-        Coffin  yes, at a depth of 150 to 180 cm
-        Ashes   yes, at a depth of 75 to 180 cm
-        Tenure  current, and its last day is 2063-03-13
-        Rest    over since 2008-03-18, for the coffin of 1988-03-18
-        Depth   180 cm free of 240 cm dug, above the coffin of 1988-03-18 at 240 cm (burials line 2)
-        Count   not checked, as the graves file has no burial_count column
-        Space   ashes shallower than 180 cm would leave no room for a coffin
-
-      A2: ASHES ONLY
-        Coffin  no: the rest isn't over
-        Ashes   yes, at a depth of 75 to 180 cm
-        Tenure  current, and its last day is 2065-04-16
-        Rest    not over until 2035-04-20, for the coffin of 2015-04-20
-        Depth   180 cm free of 240 cm dug, above the coffin of 2015-04-20 at 240 cm (burials line 3)
-        Count   not checked, as the graves file has no burial_count column
-        Later   a coffin can be promised from 2035-04-20
-        Space   ashes shallower than 180 cm would leave no room for a coffin
-
-      A3: ASHES ONLY
-        Coffin  no: the rest isn't over
-        Ashes   yes, at a depth of 75 to 150 cm
-        Tenure  current, and perpetual
-        Rest    not over until 2030-09-06, for the coffin of 2010-09-06
-        Depth   150 cm free of 300 cm dug, above the ashes of 2024-06-01 at 180 cm (burials line 6)
-        Count   not checked, as the graves file has no burial_count column
-        Later   a coffin can be promised from 2030-09-06
-        Space   these ashes would leave no room for a coffin
-
-      3 graves (coffin or ashes: 1, coffin only: 0, ashes only: 2, neither: 0, needs review: 0)
-
-      """
-    expect run_command(usual_arguments) == CommandResult { stdout: expected }
-  })
-}
-
-test "a Later line names just the kinds that only the rest holds back" with scenarios {
-  graves = """
-    B1,240,2015-04-17,2090-04-16
-    B2,210,1990-01-01,perpetual
-    B3,240,2015-04-17,perpetual
-    """
-  burials = """
-    B1,coffin,2015-04-20,240
-    B2,coffin,1990-01-05,210
-    B2,coffin,2019-11-30,150
-    B3,coffin,2015-04-20,240
-    B3,ashes,2020-05-01,75
-    """
-  with_records(graves, burials, () => {
-    write_file("rules.csv", rules_with(["ashes_during_rest,no"]))
-    expected = """
-      Grave reuse report for a burial on 2027-03-01
-      A coffin takes 60 cm, with 90 cm of soil above.
-      Ashes take 30 cm, with 45 cm of soil above.
-      A coffin rests for 20 years. Ashes may not be added during a rest.
-
-      B1: NEITHER
-        Coffin  no: the rest isn't over
-        Ashes   no: the rest isn't over
-        Tenure  current, and its last day is 2090-04-16
-        Rest    not over until 2035-04-20, for the coffin of 2015-04-20
-        Depth   180 cm free of 240 cm dug, above the coffin of 2015-04-20 at 240 cm (burials line 2)
-        Count   not checked, as the graves file has no burial_count column
-        Later   a coffin or ashes can be promised from 2035-04-20
-
-      B2: NEITHER
-        Coffin  no: the rest isn't over; too little depth, as 150 cm is needed
-        Ashes   no: the rest isn't over
-        Tenure  current, and perpetual
-        Rest    not over until 2039-11-30, for the coffin of 2019-11-30
-        Depth   90 cm free of 210 cm dug, above the coffin of 2019-11-30 at 150 cm (burials line 4)
-        Count   not checked, as the graves file has no burial_count column
-        Later   ashes can be promised from 2039-11-30
-
-      B3: NEITHER
-        Coffin  no: the rest isn't over; too little depth, as 150 cm is needed
-        Ashes   no: the rest isn't over; too little depth, as 75 cm is needed
-        Tenure  current, and perpetual
-        Rest    not over until 2035-04-20, for the coffin of 2015-04-20
-        Depth   45 cm free of 240 cm dug, above the ashes of 2020-05-01 at 75 cm (burials line 6)
-        Count   not checked, as the graves file has no burial_count column
-
-      3 graves (coffin or ashes: 0, coffin only: 0, ashes only: 0, neither: 3, needs review: 0)
-
-      """
-    expect run_command(usual_arguments) == CommandResult { stdout: expected }
-  })
-}
-
-test "there's no Later line if a refusal has another reason, or for a review" with scenarios {
-  graves = """
-    C1,240,1970-06-01,2020-05-31
-    C2,240,2028-01-01,2077-12-31
-    C3,180,2015-04-17,perpetual
-    C4,180,2015-04-17,perpetual
-    """
-  burials = """
-    C1,coffin,2015-04-20,240
-    C2,coffin,2015-04-20,240
-    C3,coffin,2015-04-20,180
-    C4,coffin,2015-04-20,240
-    """
-  with_records(graves, burials, () => {
-    expected = """
-      {usual_heading}
-
-      C1: NEITHER
-        Coffin  no: the tenure isn't current; the rest isn't over
-        Ashes   no: the tenure isn't current
-        Tenure  ended on 2020-05-31
-        Rest    not over until 2035-04-20, for the coffin of 2015-04-20
-        Depth   180 cm free of 240 cm dug, above the coffin of 2015-04-20 at 240 cm (burials line 2)
-        Count   not checked, as the graves file has no burial_count column
-
-      C2: NEITHER
-        Coffin  no: the tenure isn't current; the rest isn't over
-        Ashes   no: the tenure isn't current
-        Tenure  doesn't start until 2028-01-01
-        Rest    not over until 2035-04-20, for the coffin of 2015-04-20
-        Depth   180 cm free of 240 cm dug, above the coffin of 2015-04-20 at 240 cm (burials line 3)
-        Count   not checked, as the graves file has no burial_count column
-
-      C3: ASHES ONLY
-        Coffin  no: the rest isn't over; too little depth, as 150 cm is needed
-        Ashes   yes, at a depth of 75 to 120 cm
-        Tenure  current, and perpetual
-        Rest    not over until 2035-04-20, for the coffin of 2015-04-20
-        Depth   120 cm free of 180 cm dug, above the coffin of 2015-04-20 at 180 cm (burials line 4)
-        Count   not checked, as the graves file has no burial_count column
-
-      C4: NEEDS REVIEW
-        - deeper than the dug depth of 180 cm: the coffin of 2015-04-20 at 240 cm (burials line 5)
-
-      4 graves (coffin or ashes: 0, coffin only: 0, ashes only: 1, neither: 2, needs review: 1)
-
-      """
-    expect run_command(usual_arguments) == CommandResult { stdout: expected }
-  })
-}
-
-test "a Later line gives the Rest line's day, after a leap day too" with scenarios {
-  graves = """
-    D1,240,2000-01-01,perpetual
-    D2,240,2000-01-01,perpetual
-    D3,240,2000-01-01,2099-12-31
-    """
-  burials = """
-    D1,coffin,2002-03-01,240
-    D2,coffin,2002-03-02,240
-    D3,coffin,2004-02-29,240
-    """
-  with_records(graves, burials, () => {
-    write_file("rules.csv", rules_with(["rest_years,25"]))
-    expected = """
-      Grave reuse report for a burial on 2027-03-01
-      A coffin takes 60 cm, with 90 cm of soil above.
-      Ashes take 30 cm, with 45 cm of soil above.
-      A coffin rests for 25 years. Ashes may be added during a rest.
-
-      D1: COFFIN OR ASHES
-        Coffin  yes, at a depth of 150 to 180 cm
-        Ashes   yes, at a depth of 75 to 180 cm
-        Tenure  current, and perpetual
-        Rest    over since 2027-03-01, for the coffin of 2002-03-01
-        Depth   180 cm free of 240 cm dug, above the coffin of 2002-03-01 at 240 cm (burials line 2)
-        Count   not checked, as the graves file has no burial_count column
-        Space   ashes shallower than 180 cm would leave no room for a coffin
-
-      D2: ASHES ONLY
-        Coffin  no: the rest isn't over
-        Ashes   yes, at a depth of 75 to 180 cm
-        Tenure  current, and perpetual
-        Rest    not over until 2027-03-02, for the coffin of 2002-03-02
-        Depth   180 cm free of 240 cm dug, above the coffin of 2002-03-02 at 240 cm (burials line 3)
-        Count   not checked, as the graves file has no burial_count column
-        Later   a coffin can be promised from 2027-03-02
-        Space   ashes shallower than 180 cm would leave no room for a coffin
-
-      D3: ASHES ONLY
-        Coffin  no: the rest isn't over
-        Ashes   yes, at a depth of 75 to 180 cm
-        Tenure  current, and its last day is 2099-12-31
-        Rest    not over until 2029-03-01, for the coffin of 2004-02-29
-        Depth   180 cm free of 240 cm dug, above the coffin of 2004-02-29 at 240 cm (burials line 4)
-        Count   not checked, as the graves file has no burial_count column
-        Later   a coffin can be promised from 2029-03-01
-        Space   ashes shallower than 180 cm would leave no room for a coffin
-
-      3 graves (coffin or ashes: 1, coffin only: 0, ashes only: 2, neither: 0, needs review: 0)
-
-      """
-    expect run_command(usual_arguments) == CommandResult { stdout: expected }
-  })
-}
-
-test "a Later line counts on sharing and lifting, but brings no Lift lines" with scenarios {
-  graves = """
-    E1,240,2015-04-17,perpetual
-    E2,240,2015-04-17,perpetual
-    E3,240,2015-04-17,perpetual
-    """
-  burials = """
-    E1,coffin,2015-04-20,240
-    E2,coffin,2016-08-15,240
-    E2,ashes,2020-05-01,75
-    E3,coffin,2017-01-09,240
-    E3,ashes,2020-05-01,75
-    E3,ashes,2021-05-01,75
-    """
-  with_records(graves, burials, () => {
-    write_file("rules.csv", rules_with([
-      "ashes_during_rest,no", "urns_per_level,2", "lift_urns,yes",
-    ]))
-    expected = """
-      Grave reuse report for a burial on 2027-03-01
-      A coffin takes 60 cm, with 90 cm of soil above.
-      Ashes take 30 cm, with 45 cm of soil above.
-      A coffin rests for 20 years. Ashes may not be added during a rest.
-      Up to 2 urns may share a level.
-      Urns may be lifted for a coffin.
-
-      E2: NEITHER
-        Coffin  no: the rest isn't over
-        Ashes   no: the rest isn't over
-        Tenure  current, and perpetual
-        Rest    not over until 2036-08-15, for the coffin of 2016-08-15
-        Depth   45 cm free of 240 cm dug, above the ashes of 2020-05-01 at 75 cm (burials line 4)
-        Count   not checked, as the graves file has no burial_count column
-        Later   a coffin or ashes can be promised from 2036-08-15
-
-      E3: NEITHER
-        Coffin  no: the rest isn't over
-        Ashes   no: the rest isn't over; too little depth, as 75 cm is needed, and the top level is full
-        Tenure  current, and perpetual
-        Rest    not over until 2037-01-09, for the coffin of 2017-01-09
-        Depth   45 cm free of 240 cm dug, above the ashes of 2020-05-01 at 75 cm (burials line 6)
-        Count   not checked, as the graves file has no burial_count column
-        Later   a coffin can be promised from 2037-01-09
-
-      2 graves (coffin or ashes: 0, coffin only: 0, ashes only: 0, neither: 2, needs review: 0)
-
-      """
-    expect run_command("{usual_arguments} --grave E2 --grave E3")
-      == CommandResult { stdout: expected }
-  })
-}
-
-test "there's no Later line for a day after the year 9999" with scenarios {
-  graves = """
-    F1,240,1990-01-01,perpetual
-    F2,240,1990-01-01,perpetual
-    """
-  burials = """
-    F1,coffin,1999-12-31,240
-    F2,coffin,2000-01-01,240
-    """
-  with_records(graves, burials, () => {
-    write_file("rules.csv", rules_with(["rest_years,8000"]))
-    expected = """
-      Grave reuse report for a burial on 2027-03-01
-      A coffin takes 60 cm, with 90 cm of soil above.
-      Ashes take 30 cm, with 45 cm of soil above.
-      A coffin rests for 8,000 years. Ashes may be added during a rest.
-
-      F1: ASHES ONLY
-        Coffin  no: the rest isn't over
-        Ashes   yes, at a depth of 75 to 180 cm
-        Tenure  current, and perpetual
-        Rest    not over until 9999-12-31, for the coffin of 1999-12-31
-        Depth   180 cm free of 240 cm dug, above the coffin of 1999-12-31 at 240 cm (burials line 2)
-        Count   not checked, as the graves file has no burial_count column
-        Later   a coffin can be promised from 9999-12-31
-        Space   ashes shallower than 180 cm would leave no room for a coffin
-
-      F2: ASHES ONLY
-        Coffin  no: the rest isn't over
-        Ashes   yes, at a depth of 75 to 180 cm
-        Tenure  current, and perpetual
-        Rest    not over until after the year 9999, for the coffin of 2000-01-01
-        Depth   180 cm free of 240 cm dug, above the coffin of 2000-01-01 at 240 cm (burials line 3)
-        Count   not checked, as the graves file has no burial_count column
-        Space   ashes shallower than 180 cm would leave no room for a coffin
-
-      2 graves (coffin or ashes: 0, coffin only: 0, ashes only: 2, neither: 0, needs review: 0)
-
-      """
-    expect run_command(usual_arguments) == CommandResult { stdout: expected }
-  })
-}
-
-test "a day is promised only if the report for that day approves it" with scenarios {
-  (last_day, is_held) = each(("2035-04-19", false), ("2035-04-20", true))
-  with_records("A1,240,2015-04-17,{last_day}", "A1,coffin,2015-04-20,240", () => {
-    now = run_command(usual_arguments).stdout
-    expect now.contains("  Coffin  no: the rest isn't over\n")
-    expect now.lines().filter(line => line.starts_with("  Later"))
-      == if is_held { ["  Later   a coffin can be promised from 2035-04-20"] } else { [] }
-
-    on_the_day = run_command(usual_arguments.replace("2027-03-01", "2035-04-20")).stdout
-    expect entry_headings(on_the_day)[0]
-      == if is_held { "A1: COFFIN OR ASHES" } else { "A1: NEITHER" }
-  })
-}
-
 const no_burials = "burials.csv: it has no burials, so they may have been lost. "
   + "A burial_count of 0 in the graves file can confirm that a grave is empty"
 

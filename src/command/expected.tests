@@ -49,6 +49,15 @@ pub fn Entry.text(self) -> Text {
     + labeled("Space", @space)
 }
 
+pub fn urn(date: Str, depth: Int, line: Int) -> Text {
+  "the ashes of {date} at {depth} cm (burials line {line})"
+}
+
+// The Depth line for a grave whose shallowest burial is this urn. An urn takes 30 cm.
+pub fn above_urn(date: Str, depth: Int, line: Int, dug_depth: Int = 240) -> Text {
+  "{depth - 30} cm free of {dug_depth} cm dug, above {urn(date, depth, line)}"
+}
+
 pub fn review_entry(name: Str, reasons: [Str]) -> Entry {
   Entry { name, outcome: "NEEDS REVIEW", reasons: reasons.map(reason => Text(reason)) }
 }

@@ -3,7 +3,13 @@ import server/scenarios { CommandResult, run_command, write_file }
 import ../main
 import ../samples { burials_header, graves_header, usual_rules_text }
 
-pub const usual_arguments = "graves.csv burials.csv --rules rules.csv --date 2027-03-01"
+pub const usual_arguments = asking_for([])
+
+// The command line, with --grave for each of these names.
+pub fn asking_for(names: [Str], date: Str = "2027-03-01") -> Text {
+  "graves.csv burials.csv --rules rules.csv --date {date}"
+    + names.map(name => " --grave '{name}'").join("")
+}
 
 // The whole text of each file that the command reads.
 pub data Files { graves: Text, burials: Text, rules: Text = usual_rules_text }
@@ -25,11 +31,6 @@ pub fn Files.write(self) {
   write_file("graves.csv", @graves)
   write_file("burials.csv", @burials)
   write_file("rules.csv", @rules)
-}
-
-// The usual arguments, and then --grave for each of these names.
-pub fn asking_for(names: [Str]) -> Text {
-  usual_arguments + names.map(name => " --grave '{name}'").join("")
 }
 
 // Runs the command once, on a new machine that has just these files.

@@ -1,7 +1,8 @@
 // What the command says about urns: sharing a level, lifting them, and the last coffin space.
 import server/scenarios
 import ./expected {
-  Entry, empty_entry, heading_with, report_of, rested_entry, resting_entry, review_entry,
+  Entry, above_urn, empty_entry, heading_with, report_of, rested_entry, resting_entry, review_entry,
+  urn,
 }
 import ./machine { files_with, listed }
 import ../samples { rules_with }
@@ -20,15 +21,6 @@ fn blocked_entry(name: Str, depth: Str) -> Entry {
     depth,
     space: "",
   }
-}
-
-// The Depth line for a grave whose shallowest burial is this urn. An urn takes 30 cm.
-fn above_urn(date: Str, depth: Int, line: Int, dug_depth: Int = 240) -> Text {
-  "{depth - 30} cm free of {dug_depth} cm dug, above {urn(date, depth, line)}"
-}
-
-fn urn(date: Str, depth: Int, line: Int) -> Text {
-  "the ashes of {date} at {depth} cm (burials line {line})"
 }
 
 test "approved ashes say where they'd take the last coffin space" with scenarios {
