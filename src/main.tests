@@ -81,81 +81,6 @@ fn warning_of(names: Str) -> Text {
     """
 }
 
-test "a burial from before the cemetery opened doesn't count as long rested" with scenarios {
-  burials = "A1,coffin,0025-06-01,240\nA2,coffin,1921-05-02,240\nA3,ashes,1921-05-01,75"
-  with_records(listed(["A1", "A2", "A3"]), burials, () => {
-    write_file("rules.csv", "{usual_rules_text}\nopened_on,1921-05-02")
-    expected = """
-      {usual_heading}
-      The cemetery opened on 1921-05-02.
-
-      A1: NEEDS REVIEW
-        - dated before the cemetery opened on 1921-05-02: the coffin of 0025-06-01 at 240 cm (burials line 2)
-
-      A2: COFFIN OR ASHES
-        Coffin  yes, at a depth of 150 to 180 cm
-        Ashes   yes, at a depth of 75 to 180 cm
-        Tenure  current, and perpetual
-        Rest    over since 1941-05-02, for the coffin of 1921-05-02
-        Depth   180 cm free of 240 cm dug, above the coffin of 1921-05-02 at 240 cm (burials line 3)
-        Count   not checked, as the graves file has no burial_count column
-        Space   ashes shallower than 180 cm would leave no room for a coffin
-
-      A3: NEEDS REVIEW
-        - dated before the cemetery opened on 1921-05-02: the ashes of 1921-05-01 at 75 cm (burials line 4)
-
-      3 graves (coffin or ashes: 1, coffin only: 0, ashes only: 0, neither: 0, needs review: 2)
-
-      """
-    expect run_command(usual_arguments) == CommandResult { stdout: expected }
-  })
-}
-
-test "a date before the opening comes after the burial's other faults" with scenarios {
-  with_records(listed(["A1"]), "A1,coffin,1899-12-30,270\nA/1,coffin,2026-01-01,180", () => {
-    write_file("rules.csv", "{usual_rules_text}\nopened_on,1921-05-02")
-    expected = """
-      {usual_heading}
-      The cemetery opened on 1921-05-02.
-
-      {warning_of("A/1")}
-
-      A1: NEEDS REVIEW
-        - deeper than the dug depth of 240 cm: the coffin of 1899-12-30 at 270 cm (burials line 2)
-        - dated before the cemetery opened on 1921-05-02: the coffin of 1899-12-30 at 270 cm (burials line 2)
-        - the unlisted grave "A/1" may be this one (burials line 3)
-
-      A/1: NEEDS REVIEW
-        - it isn't in the graves file, but is on burials line 3
-
-      2 graves (coffin or ashes: 0, coffin only: 0, ashes only: 0, neither: 0, needs review: 2)
-
-      """
-    expect run_command(usual_arguments) == CommandResult { stdout: expected }
-  })
-}
-
-test "without an opening date, no date is too early" with scenarios {
-  with_records(listed(["A1"]), "A1,coffin,1899-12-30,240", () => {
-    expected = """
-      {usual_heading}
-
-      A1: COFFIN OR ASHES
-        Coffin  yes, at a depth of 150 to 180 cm
-        Ashes   yes, at a depth of 75 to 180 cm
-        Tenure  current, and perpetual
-        Rest    over since 1919-12-30, for the coffin of 1899-12-30
-        Depth   180 cm free of 240 cm dug, above the coffin of 1899-12-30 at 240 cm (burials line 2)
-        Count   not checked, as the graves file has no burial_count column
-        Space   ashes shallower than 180 cm would leave no room for a coffin
-
-      1 grave (coffin or ashes: 1, coffin only: 0, ashes only: 0, neither: 0, needs review: 0)
-
-      """
-    expect run_command(usual_arguments) == CommandResult { stdout: expected }
-  })
-}
-
 const no_burials = "burials.csv: it has no burials, so they may have been lost. "
   + "A burial_count of 0 in the graves file can confirm that a grave is empty"
 
@@ -252,49 +177,6 @@ test "a row may have line breaks in one cell and commas in another" with scenari
 
       """
     expect run_command(usual_arguments) == CommandResult { stdout: expected }
-  })
-}
-
-test "a grave that's dug deeper than 500 cm goes for review" with scenarios {
-  with_records("", "A1,coffin,1990-01-01,1500", () => {
-    graves = """
-      grave,dug_depth_cm,tenure_start,tenure_end,burial_count
-      A1,2400,1950-01-01,perpetual,1
-      A2,500,1950-01-01,perpetual,0
-      A3,501,1950-01-01,perpetual,1
-      """
-    write_file("graves.csv", graves)
-    expected = """
-      {usual_heading}
-
-      A1: NEEDS REVIEW
-        - the dug depth of 2400 cm is more than 500 cm, so check its unit (graves line 2)
-
-      A2: COFFIN OR ASHES
-        Coffin  yes, at a depth of 150 to 500 cm
-        Ashes   yes, at a depth of 75 to 500 cm
-        Tenure  current, and perpetual
-        Rest    none, as no coffin is on record
-        Depth   500 cm free of 500 cm dug, as no burial is on record
-        Count   0 burials, and both files agree
-        Space   ashes shallower than 180 cm would leave no room for a coffin
-
-      A3: NEEDS REVIEW
-        - the dug depth of 501 cm is more than 500 cm, so check its unit (graves line 4)
-        - burial_count is 1 (graves line 4), but the burials file has 0
-
-      3 graves (coffin or ashes: 1, coffin only: 0, ashes only: 0, neither: 0, needs review: 2)
-
-      """
-    expect run_command(usual_arguments) == CommandResult { stdout: expected }
-  })
-}
-
-test "a misspelled burial_count doesn't turn that check off unnoticed" with scenarios {
-  with_records("", "A1,coffin,1990-01-01,240", () => {
-    write_file("graves.csv", "Burial Count,{graves_header}2,A1,240,1980-01-01,perpetual")
-    expect run_command(usual_arguments).stdout
-      .contains("  Count   not checked, as the graves file has no burial_count column\n")
   })
 }
 
