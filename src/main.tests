@@ -1,6 +1,6 @@
 // These tests run the real main on a simulated machine.
 import server/scenarios { CommandResult, run_command, start_command, write_file }
-import ./command/expected { resting_entry, usual_heading }
+import ./command/expected { no_burials, refusal }
 import ./command/machine { listed, usual_arguments }
 import ./made_up { Cemetery }
 import ./model
@@ -14,10 +14,6 @@ fn with_records(graves: Str, burials: Str, scene: fn()) {
     write_file("rules.csv", usual_rules_text)
     scene()
   })
-}
-
-fn refusal(message: Str) -> CommandResult {
-  CommandResult { exit_code: 2, stderr: "grave-reuse: {message}\n" }
 }
 
 test "the report has the rules, an entry for each grave, and totals" with scenarios {
@@ -81,136 +77,11 @@ fn warning_of(names: Str) -> Text {
     """
 }
 
-const no_burials = "burials.csv: it has no burials, so they may have been lost. "
-  + "A burial_count of 0 in the graves file can confirm that a grave is empty"
-
-test "a burials file with no burials doesn't have every grave approved" with scenarios {
-  with_records(each(listed(["A1", "A2"]), "A1,,,"), each("", ",,,\n\n"), () => {
-    expect run_command(usual_arguments + each("", " --grave A1")) == refusal(no_burials)
-  })
-}
-
-test "with a burial_count column, a burials file may have no burials" with scenarios {
-  with_records("", "", () => {
-    header = "grave,dug_depth_cm,tenure_start,tenure_end,burial_count"
-    write_file(
-      "graves.csv",
-      "{header}\nA1,240,1950-01-01,perpetual,0\nA2,240,1950-01-01,perpetual,1\n",
-    )
-    expected = """
-      {usual_heading}
-
-      A1: COFFIN OR ASHES
-        Coffin  yes, at a depth of 150 to 240 cm
-        Ashes   yes, at a depth of 75 to 240 cm
-        Tenure  current, and perpetual
-        Rest    none, as no coffin is on record
-        Depth   240 cm free of 240 cm dug, as no burial is on record
-        Count   0 burials, and both files agree
-        Space   ashes shallower than 180 cm would leave no room for a coffin
-
-      A2: NEEDS REVIEW
-        - burial_count is 1 (graves line 3), but the burials file has 0
-
-      2 graves (coffin or ashes: 1, coffin only: 0, ashes only: 0, neither: 0, needs review: 1)
-
-      """
-    expect run_command(usual_arguments) == CommandResult { stdout: expected }
-
-    // It's the column that matters, even if no count can be read.
-    write_file("graves.csv", "{header}\nA1,240,1950-01-01,perpetual,\n")
-    expect entry_headings(run_command(usual_arguments).stdout)[0] == "A1: NEEDS REVIEW"
-  })
-}
-
-fn stray_quotes(file: Str, line: Int) -> CommandResult {
-  refusal(
-    "{file}: line {line}: a cell has both a line break and a comma, so it may hide a row. "
-      + "Mend the quote marks, or put the cell on one line"
-  )
-}
-
-test "stray quote marks can't give a grave the next one's coffin" with scenarios {
-  with_records("", "", () => {
-    write_file("graves.csv", "burial_count,{graves_header}1,{listed(["A1"])}1,{listed(["A2"])}")
-    burials = `grave,inscription,kind,date,depth_cm|A1,"In memory|of Ann,coffin,2026-01-01,240|`
-      + `A2,",coffin,1990-01-01,240|`
-    write_file("burials.csv", burials.replace("|", each("\n", "\r\n")))
-    expect run_command(usual_arguments + each("", " --grave A1")) == stray_quotes("burials.csv", 2)
-  })
-}
-
-test "a real note can't have both a line break and a comma, in any file or header" with scenarios {
-  with_records(listed(["A1", "A2"]), "A1,coffin,2026-01-01,240", () => {
-    note = "\"1 High St,\nElton\""
-    (file, text, line) = each(
-      ("graves.csv", "holder,{graves_header},{listed(["A1"])}{note},{listed(["A2"])}", 3),
-      ("burials.csv", "{note},{burials_header},A1,coffin,2026-01-01,240", 1),
-      ("rules.csv", "rule,value,note\nrest_years,20,{note}", 2),
-    )
-    write_file(file, text)
-    expect run_command(usual_arguments) == stray_quotes(file, line)
-  })
-}
-
-test "a row may have line breaks in one cell and commas in another" with scenarios {
-  with_records(listed(["A1", "A2"]), "", () => {
-    burials = `grave,address,kind,date,depth_cm,notes|`
-      + `A1,"1 High St|Elton",coffin,1990-01-01,240,"oak, brass handles"|`
-      + `A2,"2 Low St, Elton",coffin,2026-01-01,240,|`
-    write_file("burials.csv", burials.replace("|", "\n"))
-    expected = """
-      {usual_heading}
-
-      A1: COFFIN OR ASHES
-        Coffin  yes, at a depth of 150 to 180 cm
-        Ashes   yes, at a depth of 75 to 180 cm
-        Tenure  current, and perpetual
-        Rest    over since 2010-01-01, for the coffin of 1990-01-01
-        Depth   180 cm free of 240 cm dug, above the coffin of 1990-01-01 at 240 cm (burials line 2)
-        Count   not checked, as the graves file has no burial_count column
-        Space   ashes shallower than 180 cm would leave no room for a coffin
-
-      {resting_entry("A2", line: 4).text()}
-
-      2 graves (coffin or ashes: 1, coffin only: 0, ashes only: 1, neither: 0, needs review: 0)
-
-      """
-    expect run_command(usual_arguments) == CommandResult { stdout: expected }
-  })
-}
-
 test "a name can't forge a line of the report" with scenarios {
   graves = "\"A1: COFFIN OR ASHES\nA2\",,1980-01-01,perpetual\n{listed(["A3"])}"
   with_records(graves, "A3,coffin,1990-01-01,240", () => {
     expect run_command(usual_arguments).stdout.lines()[5]
       == "A1: COFFIN OR ASHES\u{fffd}A2: NEEDS REVIEW"
-  })
-}
-
-test "a file that can't be used is named, and nothing is approved" with scenarios {
-  with_records("A1,240,1980-01-01,perpetual", ",coffin,2015-04-20,240", () => {
-    expect run_command(usual_arguments)
-      == refusal("burials.csv: line 2: this row names no grave, so it could belong to any")
-    expect run_command(usual_arguments.replace("burials.csv", "lost.csv"))
-      == refusal("lost.csv: no such file or folder")
-    expect run_command(usual_arguments.replace("burials.csv", "graves.csv"))
-      == refusal("graves.csv: the header has no kind column")
-
-    write_file("rules.csv", "rule,value")
-    expect run_command(usual_arguments)
-      == refusal("rules.csv: the rule coffin_height_cm is missing")
-
-    write_file("rules.csv", "{usual_rules_text}\nopened_on,1921")
-    expect run_command(usual_arguments)
-      == refusal("rules.csv: opened_on has to be a date (YYYY-MM-DD)")
-
-    write_file("rules.csv", "{usual_rules_text}\nurns_per_level,0")
-    expect run_command(usual_arguments)
-      == refusal("rules.csv: urns_per_level has to be a whole number, 1 or more")
-
-    write_file("rules.csv", "{usual_rules_text}\nlift_urns,")
-    expect run_command(usual_arguments) == refusal("rules.csv: lift_urns has to be yes or no")
   })
 }
 

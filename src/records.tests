@@ -99,7 +99,7 @@ test "an empty burials file doesn't pass for empty graves" {
   }
 }
 
-fn hidden_row(line: Int) -> BadFile {
+pub fn hidden_row(line: Int) -> BadFile {
   BadFile {
     message: "line {line}: a cell has both a line break and a comma, so it may hide a row. "
       + "Mend the quote marks, or put the cell on one line",

@@ -137,3 +137,10 @@ pub fn report_of(
   blocks.push(totals_of(entries))
   CommandResult { stdout: blocks.join("\n\n") + "\n" }
 }
+
+pub fn refusal(message: Str) -> CommandResult {
+  CommandResult { exit_code: 2, stderr: "grave-reuse: {message}\n" }
+}
+
+pub const no_burials = "burials.csv: it has no burials, so they may have been lost. "
+  + "A burial_count of 0 in the graves file can confirm that a grave is empty"
