@@ -13,7 +13,7 @@ pub fn heading_with(more: [Str] = [], rest_years: Str = "20", ashes: Str = "may"
     + more.map(line => "\n{line}").join("")
 }
 
-pub const usual_heading = heading_with()
+const usual_heading = heading_with()
 
 // A grave's entry, without each line's label. A line that's empty isn't printed.
 pub data Entry {
@@ -35,7 +35,7 @@ fn labeled(label: Str, line: Str) -> Text {
   if line.is_empty() { "" } else { "\n  {label.pad_end(8)}{line}" }
 }
 
-pub fn Entry.text(self) -> Text {
+fn Entry.text(self) -> Text {
   "{@name}: {@outcome}"
     + @reasons.map(reason => "\n  - {reason}").join("")
     + labeled("Coffin", @coffin)
