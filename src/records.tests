@@ -106,6 +106,13 @@ pub fn hidden_row(line: Int) -> BadFile {
   }
 }
 
+pub fn joined_rows(line: Int) -> BadFile {
+  BadFile {
+    message: "line {line}: a cell's line break has a whole row's commas on each side, so it may "
+      + "hide a row. Mend the quote marks, or put the cell on one line",
+  }
+}
+
 // Writes rows of the burials file that have these notes, with the notes in column `at`.
 fn burials_with_notes(notes: [Str], at: Size, newline: Str = "\n") -> Text {
   var text = ""
@@ -183,10 +190,7 @@ test "a row that could be two whole rows is refused, and one that's a comma shor
   rows = `a,b,grave,kind,date,depth_cm,c,d,e|,,A1,coffin,1990-01-01,240,",","|`
     + `",",A2,coffin,2026-01-01,240,,,"`
   burials = rows.replace("|", "\n")
-  expect read_files(graves_header, burials) fails BadFile {
-    message: "line 2: a cell's line break has a whole row's commas on each side, so it may hide a "
-      + "row. Mend the quote marks, or put the cell on one line",
-  }
+  expect read_files(graves_header, burials) fails joined_rows(2)
 
   (whole, short) = each((`240,",",`, `240,"",`), (`240,,,"`, `240,,"`))
   expect read_files(graves_header, burials.replace(whole, short)).size == 1

@@ -193,6 +193,22 @@ test "there's no Later line for a day after the year 9999" with scenarios {
     == report_of(entries, heading_with(rest_years: "8,000"))
 }
 
+test "a tenure that ends before the rest has a Space line, but no Later line" with scenarios {
+  graves = "E1,240,2015-04-17,2035-04-19\nE2,240,2015-04-17,2035-04-20"
+  expect files_with(graves, "E1,coffin,2015-04-20,240\nE2,coffin,2015-04-20,240").run()
+    == report_of([
+      Entry {
+        ..resting_entry("E1", line: 2, buried: "2015-04-20", until: "2035-04-20"),
+        tenure: "current, and its last day is 2035-04-19",
+        later: "",
+      },
+      Entry {
+        ..resting_entry("E2", line: 3, buried: "2015-04-20", until: "2035-04-20"),
+        tenure: "current, and its last day is 2035-04-20",
+      },
+    ])
+}
+
 test "a day is promised only if the report for that day approves it" with scenarios {
   (tenure_end, is_held) = each(("2035-04-19", false), ("2035-04-20", true))
   files = files_with(listed(["A1"], tenure_end: tenure_end), "A1,coffin,2015-04-20,240")

@@ -4,7 +4,7 @@ import ./expected {
   Entry, empty_entry, no_burials, refusal, report_of, rested_entry, resting_entry, review_entry,
 }
 import ./machine { Files, asking_for, files_with, listed, usual_arguments }
-import ../records { hidden_row }
+import ../records { hidden_row, joined_rows }
 import ../samples { burials_header, graves_header, rules_with }
 
 test "a file that can't be used is named, and nothing is approved" with scenarios {
@@ -24,6 +24,12 @@ test "a file that can't be used is named, and nothing is approved" with scenario
     == refusal("rules.csv: urns_per_level has to be a whole number, 1 or more")
   expect Files { ..files, rules: rules_with(["lift_urns,"]) }.run()
     == refusal("rules.csv: lift_urns has to be yes or no")
+}
+
+test "a row that names no grave stops a report on any other" with scenarios {
+  burials = "A1,coffin,1990-01-01,240\n\"\"\"\",coffin,2026-01-01,180\n"
+  expect files_with(listed(["A1", "A2"]), burials).run(asking_for(["A2"]))
+    == refusal("burials.csv: line 3: this row names no grave, so it could belong to any")
 }
 
 test "a burials file with no burials doesn't have every grave approved" with scenarios {
@@ -59,6 +65,17 @@ test "stray quote marks can't give a grave the next one's coffin" with scenarios
 
   expect files.run(each(usual_arguments, asking_for(["A1"])))
     == refusal("burials.csv: {hidden_row(2).message}")
+}
+
+test "dittos can't join two rows, even with no comma in the cell that joins them" with scenarios {
+  burials = """
+    a,b,grave,kind,date,depth_cm,c,d,e
+    ,,A1,coffin,1990-01-01,240,",","
+    ",",A2,coffin,2026-01-01,240,,,"
+
+    """
+  expect Files { graves: graves_header + listed(["A1", "A2"]), burials }.run()
+    == refusal("burials.csv: {joined_rows(2).message}")
 }
 
 test "a real note can't have both a line break and a comma, in any file or header" with scenarios {

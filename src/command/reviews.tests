@@ -8,6 +8,45 @@ const opening_rules = rules_with(["opened_on,1921-05-02"])
 const opening_heading = heading_with(["The cemetery opened on 1921-05-02."])
 const too_early = "dated before the cemetery opened on 1921-05-02"
 
+test "every cell that can't be read is given, and no contradiction until they can" with scenarios {
+  graves = "A1,,1980-01-01,perpetual\nA2,1.8,1980-01-01,\nA3,240,1980-01-01,perpetual\n"
+  burials = "A3,coffin,1990-01-01,300\nA3,casket,01/02/1995,180\nA2,ashes,2001-02-29,0\n"
+  expect files_with(graves, burials).run() == report_of([
+    review_entry("A1", ["dug_depth_cm is missing (graves line 2)"]),
+    review_entry("A2", [
+      `dug_depth_cm is "1.8", not a whole number of centimetres above 0 (graves line 3)`,
+      "tenure_end is missing (graves line 3)",
+      `date is "2001-02-29", not a date (YYYY-MM-DD) (burials line 4)`,
+      `depth_cm is "0", not a whole number of centimetres above 0 (burials line 4)`,
+    ]),
+    review_entry("A3", [
+      `kind is "casket", not coffin or ashes (burials line 3)`,
+      `date is "01/02/1995", not a date (YYYY-MM-DD) (burials line 3)`,
+    ]),
+  ])
+}
+
+test "a backward tenure, an urn above ground and a late burial are reviewed" with scenarios {
+  graves = """
+    B1,240,2000-01-01,1999-12-31
+    B2,240,1980-01-01,perpetual
+    B3,240,1980-01-01,2020-05-31
+    """
+  expect files_with(graves, "B2,ashes,2010-01-01,29\nB3,coffin,2027-03-02,240").run() == report_of([
+    review_entry("B1", [
+      "the tenure ends on 1999-12-31, before it starts on 2000-01-01 (graves line 2)",
+    ]),
+    review_entry("B2", [
+      "too shallow to be wholly underground: the ashes of 2010-01-01 at 29 cm (burials line 2)",
+    ]),
+    review_entry("B3", [
+      "dated after the proposed date: the coffin of 2027-03-02 at 240 cm (burials line 3)",
+      "dated after the tenure ended on 2020-05-31: "
+        + "the coffin of 2027-03-02 at 240 cm (burials line 3)",
+    ]),
+  ])
+}
+
 test "a burial from before the cemetery opened doesn't count as long rested" with scenarios {
   burials = "A1,coffin,0025-06-01,240\nA2,coffin,1921-05-02,240\nA3,ashes,1921-05-01,75"
   entries = [
