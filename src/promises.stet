@@ -3,12 +3,10 @@
 import time { Date }
 import ./cemetery { Burial, Grave, Kind, Record, Rules }
 import ./depths { Place, has_no_coffin_over, liftable_means_uncovered }
+import ./names { are_alike, is_same_grave }
 import ./periods { Years, has_lain }
 import ./records { are_records_of, has_burials_or_counts, holds_both_files }
-import ./register {
-  Register, a_record_reaches_its_grave, are_alike, is_gathered_from, is_in_graves_file,
-  is_same_grave,
-}
+import ./register { Register, a_record_reaches_its_grave, is_gathered_from, is_in_graves_file }
 import ./review { Verdict, judge }
 import ./sheet { Table, TableRow, cell_under, is_filled, is_table_of }
 

@@ -1,9 +1,9 @@
 // Reads the graves file and the burials file into a Register.
 import time { Date }
-import unicode
 import ./cemetery { BadCell, Burial, Content, Depth, Kind, Listing, Record, RecordFile }
+import ./names { names_no_grave }
 import ./periods { Tenure, TenureEnd }
-import ./register { Register, is_invisible }
+import ./register { Register }
 import ./sheet { BadFile, Row, Table, TableRow, cell_under }
 
 spec fn is_listing_in(listing: Listing, columns: [Text], cells: [Text]) -> Bool {
@@ -116,15 +116,10 @@ fn Cells.burial(edit self) -> Burial? {
   Burial { line: @row.line, kind: try kind, date: try date, depth: try depth }
 }
 
-fn is_mark_or_blank(char: Char) -> Bool {
-  unicode.is_punctuation_or_symbol(char) or char.is_space() or is_invisible(char)
-}
-
 // A row with no grave might belong to any of them, so no grave can be approved while it's there.
-// A ditto, a dash or a question mark says no more than a blank does.
 fn grave_name(row: Row) -> Str {
   name = row.cell("grave")
-  if name.chars.all(is_mark_or_blank) {
+  if names_no_grave(name) {
     fail row.error("this row names no grave, so it could belong to any")
   }
 
