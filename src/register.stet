@@ -122,6 +122,7 @@ spec fn are_unlisted_of(unlisted: UnlistedByLikeness, records: [Record]) -> Bool
 pub type Register { by_key: Map<Text, Grave>, pub readonly records: ProofOnly<List<Record>> }
   claim every key, grave in @by_key { key_of(grave.name) == key }
   claim every _, grave in @by_key { is_gathered_from(grave, @records) }
+  claim every _, grave in @by_key { is_listed(grave) == is_in_graves_file(grave.name, @records) }
   claim every _, grave in @by_key { grave.lookalikes.size == 0 }
   claim every _, grave in @by_key {
     any record in @records { record.name == grave.name }
@@ -156,16 +157,16 @@ pub fn Register.add(edit self, name: Str, take content: Content) {
   } by {
     one_more_record(other.name, before, record)
   }
+
+  prove every _, other in @by_key {
+    is_listed(other) == is_in_graves_file(other.name, @records)
+  } by {
+    listed_means_in_graves_file(other, @records)
+  }
 }
 
 fn Register.unlisted_by_likeness(self) -> UnlistedByLikeness {
   claim are_unlisted_of(result, @records)
-
-  prove every _, grave in @by_key {
-    is_listed(grave) == is_in_graves_file(grave.name, @records)
-  } by {
-    listed_means_in_graves_file(grave, @records)
-  }
 
   var unlisted = UnlistedByLikeness()
   for _, grave in @by_key {
@@ -189,12 +190,6 @@ fn Register.with_lookalikes(self, grave: Grave, unlisted: UnlistedByLikeness) ->
       and is_gathered_from(grave, @records)
       and grave.lookalikes.size == 0 {
     has_its_lookalikes(result, @records)
-  }
-
-  prove if is_gathered_from(grave, @records) {
-    is_listed(grave) == is_in_graves_file(grave.name, @records)
-  } by {
-    listed_means_in_graves_file(grave, @records)
   }
 
   if unlisted.is_empty() or not is_listed(grave) { return grave }
@@ -256,6 +251,14 @@ pub fn Register.select(self, names: [Text]) -> List<Grave> {
   }
 
   unlisted = @unlisted_by_likeness()
+
+  // Without this step, the last claim takes a minute to prove.
+  prove every grave in full_list {
+    any _, kept in @by_key {
+      grave == @with_lookalikes(kept, unlisted) and grave.name == kept.name
+    }
+  }
+
   var keys = Set<Text>(), graves = List<Grave>()
   for at, typed in names {
     invariant every key: Text {
@@ -288,12 +291,6 @@ pub fn Register.unlisted_names(self) -> List<Text> {
       result.has(name)
         == any grave in graves { grave.name == name and not is_in_graves_file(name, @records) }
     }
-  }
-
-  prove every _, grave in @by_key {
-    is_listed(grave) == is_in_graves_file(grave.name, @records)
-  } by {
-    listed_means_in_graves_file(grave, @records)
   }
 
   @by_key.filter_map((_, grave) => if is_listed(grave) { none } else { grave.name })
