@@ -3,7 +3,8 @@ import cli
 import io
 import system
 import time { Date }
-import ./records
+import ./cemetery { Rules }
+import ./records { GravesFile }
 import ./register { Register }
 import ./report
 import ./rules_file
@@ -24,10 +25,28 @@ Options is cli.Cli {
 
 type BadInput { message: Text }
 
-// Passes a file's text to `parse`, and adds the file's name to any failure.
-fn load<T: Owned>(path: Path, parse: fn(Str) -> T fails BadFile) -> T {
-  text = io.read_text(path) catch e { fail BadInput { message: "{e.unquoted()}" } }
-  parse(text) catch e { fail BadInput { message: "{path}: {e.message}" } }
+fn text_of(path: Path) -> Text {
+  io.read_text(path) catch e { fail BadInput { message: "{e.unquoted()}" } }
+}
+
+fn refusal_of(path: Path, error: BadFile) -> BadInput {
+  BadInput { message: "{path}: {error.message}" }
+}
+
+// Each file has its own function, so that its text is freed before the next is read.
+fn load_rules(path: Path) -> Rules {
+  text = text_of(path)
+  rules_file.read(text) catch e { fail refusal_of(path, e) }
+}
+
+fn load_graves(path: Path) -> GravesFile {
+  text = text_of(path)
+  records.read_graves(text) catch e { fail refusal_of(path, e) }
+}
+
+fn load_burials(path: Path, take graves: GravesFile) -> Register {
+  text = text_of(path)
+  graves.with_burials(text) catch e { fail refusal_of(path, e) }
 }
 
 fn make_report(options: Options) -> Text {
@@ -51,16 +70,9 @@ fn make_report(options: Options) -> Text {
 
   claim before report.text(register, _, _, _) { records.has_burials_or_counts(register.records) }
 
-  rules = load(options.rules.path(), text => rules_file.read(text))
-  var register = Register.new()
-  listed = load(options.graves.path(), text => records.add_file(edit register, :graves, text))
-  spec split = register.records.size
-  load(options.burials.path(), text => {
-    buried = records.add_file(edit register, :burials, text)
-    records.refuse_lost_burials(listed, buried)
-    prove if buried.has_records { not register.records[split..][0].is_from_graves_file() }
-  })
-
+  rules = load_rules(options.rules.path())
+  graves_file = load_graves(options.graves.path())
+  register = load_burials(options.burials.path(), graves_file)
   report.text(register, options.only, rules, options.date)
 }
 

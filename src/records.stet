@@ -4,7 +4,7 @@ import ./cemetery { BadCell, Burial, Content, Depth, Kind, Listing, Record, Reco
 import ./names { names_no_grave }
 import ./periods { Tenure, TenureEnd }
 import ./register { Register }
-import ./sheet { BadFile, Row, Table, TableRow, cell_under }
+import ./sheet { BadFile, Row, Sheet, Table, TableRow, cell_under }
 
 spec fn is_listing_in(listing: Listing, columns: [Text], cells: [Text]) -> Bool {
   cell_under("dug_depth_cm", columns, cells) is some(dug_depth)
@@ -143,13 +143,6 @@ fn content_of(row: Row, file: RecordFile) -> Content {
   content else :unreadable(cells.bad)
 }
 
-fn required_columns(file: RecordFile) -> [Str; 4] {
-  match file {
-    :graves => ["grave", "dug_depth_cm", "tenure_start", "tenure_end"]
-    :burials => ["grave", "kind", "date", "depth_cm"]
-  }
-}
-
 // Whether there's exactly one record for each row that isn't blank, in order, and it's what that
 // row says.
 pub spec fn are_records_of(
@@ -180,35 +173,49 @@ pub spec fn holds_both_files(register: Register, graves: Str, burials: Str) -> B
   }
 }
 
-// Whether something shows that the burials weren't all lost: there is one, or each grave's are
-// counted.
-pub spec fn has_burials_or_counts(records: [Record]) -> Bool {
-  (any record in records { not record.is_from_graves_file() }) or every record in records {
+spec fn are_all_counted(records: [Record]) -> Bool {
+  every record in records {
     if record.content is :listing(listing) { listing.burial_count is not none }
   }
 }
 
-// Whether a file has any row that isn't blank, and whether it has a burial_count column.
-pub data Summary { has_records: Bool, has_counts: Bool }
+// Whether something shows that the burials weren't all lost: there is one, or each grave's are
+// counted.
+pub spec fn has_burials_or_counts(records: [Record]) -> Bool {
+  (any record in records { not record.is_from_graves_file() }) or are_all_counted(records)
+}
 
-pub spec fn Summary.is_true_of(self, records: [Record], file: RecordFile) -> Bool {
-  @has_records == (records.size > 0) and every record in records {
+// Whether the records are all from this file, and have counts exactly if it has that column.
+spec fn are_from_file(records: [Record], file: RecordFile, columns: [Text]) -> Bool {
+  every record in records {
     record.is_from_graves_file() == (file is :graves)
       and if record.content is :listing(listing) {
-        (listing.burial_count is not none) == @has_counts
+        (listing.burial_count is not none) == columns.has("burial_count")
       }
   }
 }
 
-pub fn add_file(edit register: Register, file: RecordFile, text: Str) -> Summary {
+// Adds a record for each row that isn't blank, and returns whether there were any. `rows` is
+// `text`, just opened.
+fn add_rows(
+  edit register: Register,
+  file: RecordFile,
+  take rows: Sheet,
+  text: ProofOnly<Str>,
+) -> Bool {
+  proved require rows.is_at_start_of(text)
   claim if succeeds {
     (old register.records).is_prefix_of(register.records)
       and are_read_from(register.records[old register.records.size..], file, text)
-      and result.is_true_of(register.records[old register.records.size..], file)
+      and are_from_file(
+        register.records[old register.records.size..],
+        file,
+        (old rows).row().columns,
+      )
+      and result == (register.records.size > old register.records.size)
   }
 
-  var rows = sheet.open(text, required_columns(file))
-  var summary = Summary { has_records: false, has_counts: rows.row().has_column("burial_count") }
+  var has_rows = false
   spec columns = rows.row().columns
   spec var done: List<TableRow> = []
   spec var added: List<Record> = []
@@ -216,7 +223,7 @@ pub fn add_file(edit register: Register, file: RecordFile, text: Str) -> Summary
     invariant sheet.are_first_rows_of(text, done)
     invariant rows.rows_left() == sheet.table_in(text)[done.size + 1..]
     invariant are_records_of(added, file, columns, done)
-    invariant summary.is_true_of(added, file)
+    invariant are_from_file(added, file, columns) and has_rows == (added.size > 0)
 
     row = rows.row()
     spec done += [TableRow { cells: row.cells }]
@@ -227,21 +234,54 @@ pub fn add_file(edit register: Register, file: RecordFile, text: Str) -> Summary
     prove Record { name, content }.is_from_graves_file() == (file is :graves)
     spec added += [Record { name, content }]
     register.add(name, content)
-    summary.has_records = true
+    has_rows = true
   }
 
   spec table = Table { header: TableRow { cells: columns }, rows: done }
   prove are_records_of(added, file, table.header.cells, table.rows)
   prove register.records[old register.records.size..] == added
-  summary
+  has_rows
 }
 
-// A failed export can leave only the header, which would have every grave pass for empty.
-pub fn refuse_lost_burials(graves: Summary, burials: Summary) fails BadFile {
-  if graves.has_records and not graves.has_counts and not burials.has_records {
+// The graves file, once it's read. Only `with_burials` gives up its Register, so no report can skip
+// the check there.
+pub type GravesFile { register: Register, has_uncounted_graves: Bool }
+  claim @has_uncounted_graves or are_all_counted(@register.records)
+
+pub spec fn GravesFile.records(self) -> [Record] { @register.records }
+
+pub fn read_graves(text: Str) -> GravesFile {
+  claim if succeeds { are_read_from(result.records(), :graves, text) }
+
+  rows = sheet.open(text, ["grave", "dug_depth_cm", "tenure_start", "tenure_end"])
+  has_counts = rows.row().has_column("burial_count")
+  var register = Register.new()
+  has_graves = add_rows(edit register, :graves, rows, proof_only(text))
+  GravesFile { register, has_uncounted_graves: has_graves and not has_counts }
+}
+
+// Reads the burials file. A failed export can leave only its header, which would have every grave
+// pass for empty, so that's refused unless each grave's burials are counted.
+pub fn GravesFile.with_burials(take self, text: Str) -> Register {
+  spec split = (old self).records().size
+  claim if succeeds {
+    (old self).records().is_prefix_of(result.records)
+      and are_read_from(result.records[split..], :burials, text)
+  }
+
+  claim if succeeds { has_burials_or_counts(result.records) }
+
+  has_uncounted_graves = @has_uncounted_graves
+  var register = take @register
+  rows = sheet.open(text, ["grave", "kind", "date", "depth_cm"])
+  has_burials = add_rows(edit register, :burials, rows, proof_only(text))
+  if has_uncounted_graves and not has_burials {
     fail BadFile {
       message: "it has no burials, so they may have been lost. "
         + "A burial_count of 0 in the graves file can confirm that a grave is empty",
     }
   }
+
+  prove if has_burials { not register.records[split..][0].is_from_graves_file() }
+  register
 }

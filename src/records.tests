@@ -4,10 +4,7 @@ import ./samples { ashes, burials_header, coffin, day, dug_to, graves_header }
 import ./sheet { BadFile }
 
 fn read_files(graves: Str, burials: Str) -> List<Grave> {
-  var register = Register.new()
-  _ = add_file(edit register, :graves, graves)
-  _ = add_file(edit register, :burials, burials)
-  register.graves()
+  read_graves(graves).with_burials(burials).graves()
 }
 
 fn read_rows(graves: Str, burials: Str = "") -> List<Grave> {
@@ -27,9 +24,10 @@ test "burials join their grave, whatever its case and the spaces around it" {
 test "columns are found by name, and other columns are ignored" {
   graves = read_files(
     "Tenure_End,holder,grave,tenure_start,dug_depth_cm\n2059-12-31,\"Ng, A\",A1,1980-01-01,300",
-    burials_header,
+    "{burials_header}A1,coffin,1990-01-01,300",
   )
-  expect graves == [Grave { name: "A1", listings: [dug_to(300)] }]
+  expect graves
+    == [Grave { name: "A1", listings: [dug_to(300)], burials: [coffin("1990-01-01", 300)] }]
 }
 
 test "every listing is kept, and so is a grave that only has burials" {
@@ -87,13 +85,26 @@ test "marks alone never name a grave, in either file, but may be part of a name"
       expect read_rows("\"{cell}\",300,1980-01-01,perpetual") fails nameless
       expect read_rows(listed, "\"{cell}\",coffin,2025-06-01,240") fails nameless
       for name in ["A", "7", "é", "墓", "Ⅳ"] {
-        expect read_rows("\"{cell}{name}\",300,1980-01-01,perpetual").size == 1
+        grave = "\"{cell}{name}\""
+        expect read_rows("{grave},300,1980-01-01,perpetual", "{grave},ashes,1995-06-07,90").size
+          == 1
       }
     }
   }
 }
 
-test "an empty burials file doesn't pass for empty graves" {
+test "a burials file with no burials is refused, unless the graves are counted or there are none" {
+  burials = burials_header + each("", ",,,\n")
+  expect read_files("{graves_header}{listed}", burials) fails BadFile {
+    message: "it has no burials, so they may have been lost. "
+      + "A burial_count of 0 in the graves file can confirm that a grave is empty",
+  }
+
+  expect read_files("burial_count,{graves_header}0,{listed}", burials).size == 1
+  expect read_files(graves_header, burials) == []
+}
+
+test "a burials file that lacks even its header is refused" {
   expect read_files("{graves_header}{listed}", "") fails BadFile {
     message: "the header has no grave column",
   }

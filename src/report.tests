@@ -1,13 +1,10 @@
 // Compares the whole path, from the files' text to each entry's heading, with a plain model.
 import ./records
-import ./register { Register }
 import ./rules_file
 import ./samples { burials_header, day, graves_header, rules_with, usual_rules_text }
 
 fn report_on(graves: Str, burials: Str, rules: Str) -> Text {
-  var register = Register.new()
-  _ = records.add_file(edit register, :graves, graves)
-  _ = records.add_file(edit register, :burials, burials)
+  register = records.read_graves(graves).with_burials(burials)
   text(register, [], rules_file.read(rules), day("2027-03-01"))
 }
 
@@ -122,8 +119,8 @@ test "every small grave gets the heading that the model gives it" {
 
 // A clerk relies on the count to notice a lost row, and may have headed its column in any way.
 fn expect_count_is_checked_or_said_not_to_be(header: Str) {
-  graves = "\"{header.replace(`"`, `""`)}\",{graves_header}1,A1,240,1980-01-01,perpetual"
-  report = report_on(graves, burials_header, usual_rules_text)
+  graves = "\"{header.replace(`"`, `""`)}\",{graves_header}2,A1,240,1980-01-01,perpetual"
+  report = report_on(graves, "{burials_header}A1,coffin,1990-01-01,240", usual_rules_text)
   expect report.contains("A1: NEEDS REVIEW") != report.contains("Count   not checked")
 }
 

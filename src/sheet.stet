@@ -77,6 +77,11 @@ pub type Sheet { text: Str, reader: csv.Reader }
 
 pub spec fn Sheet.rows_left(self) -> [List<List<u8>>] { csv.table_of(@reader.remaining(), ',') }
 
+// Whether the header of `text` has been read, and none of its other rows.
+pub spec fn Sheet.is_at_start_of(self, text: Str) -> Bool {
+  are_columns_of(text, @row().columns) and @rows_left() == table_in(text)[1..]
+}
+
 fn bad_file(error: csv.ParseError) -> BadFile {
   BadFile { message: "line {error.line}: {error.kind.message()}" }
 }
@@ -130,9 +135,7 @@ fn Sheet.explain(self, error: csv.ParseError) -> BadFile {
 // Reads the header, which has to have all of `columns`.
 pub fn open(text: Str, columns: [Str]) -> Sheet fails BadFile {
   require columns.size > 0
-  claim if succeeds {
-    are_columns_of(text, result.row().columns) and result.rows_left() == table_in(text)[1..]
-  }
+  claim if succeeds { result.is_at_start_of(text) }
 
   var reader = csv.named_reader(text, ',') catch e { fail bad_file(e) }
   proof csv.table_splits_at_first_record(reader.names, csv.without_bom(text, true), ',')
