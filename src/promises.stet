@@ -4,55 +4,60 @@ import time { Date }
 import ./cemetery { Burial, Grave, Kind, Record, Rules }
 import ./depths { Place, has_no_coffin_over, liftable_means_uncovered }
 import ./names { are_alike, is_same_grave }
-import ./periods { Years, has_lain }
+import ./periods { has_lain }
 import ./records { are_records_of, has_burials_or_counts, holds_both_files }
 import ./register { Register, a_record_reaches_its_grave, is_gathered_from, is_in_graves_file }
 import ./review { Verdict, judge }
 import ./sheet { Table, TableRow, cell_under, is_filled, is_table_of }
 
-spec fn offers_coffin(verdict: Verdict) -> Bool {
-  verdict is :assessed(assessment) and assessment.coffin is :yes(_)
-}
-
-spec fn offers_ashes(verdict: Verdict) -> Bool {
-  verdict is :assessed(assessment) and assessment.ashes is :yes(_)
+spec fn offers(verdict: Verdict, kind: Kind) -> Bool {
+  verdict is :assessed(assessment)
+    and (if kind is :coffin { assessment.coffin } else { assessment.ashes }) is :yes(_)
 }
 
 pub proof fn nothing_is_offered_without_the_right_to_bury(grave: Grave, rules: Rules, date: Date) {
-  spec verdict = judge(grave, rules, date)
-  claim if offers_coffin(verdict) or offers_ashes(verdict) {
+  claim if any kind: Kind { offers(judge(grave, rules, date), kind) } {
     grave.bad_cells.size == 0 and grave.listings.size == 1 and every listing in grave.listings {
       date >= listing.tenure.start and if listing.tenure.end is :last_day(last) { date <= last }
     }
   }
 }
 
-proof fn a_year_has_365_days(buried: Date, years: Years, date: Date) {
-  claim if has_lain(buried, years, date) { time.days_between(buried, date) >= 365 * years }
+// The rules find a rest's end by its anniversary. This counts days, so as not to share a slip
+// there.
+spec fn has_rested_in_days(buried: Date, rules: Rules, date: Date) -> Bool {
+  time.days_between(buried, date) >= 365 * rules.rest_years
+}
+
+spec fn no_coffin_is_resting(grave: Grave, rules: Rules, date: Date) -> Bool {
+  every burial in grave.burials {
+    if burial.kind is :coffin { has_rested_in_days(burial.date, rules, date) }
+  }
+}
+
+proof fn a_year_has_365_days(buried: Date, rules: Rules, date: Date) {
+  claim if has_lain(buried, rules.rest_years, date) { has_rested_in_days(buried, rules, date) }
+}
+
+proof fn a_rest_has_all_its_days(grave: Grave, rules: Rules, date: Date) {
+  claim every burial in grave.burials {
+    if has_lain(burial.date, rules.rest_years, date) {
+      has_rested_in_days(burial.date, rules, date)
+    }
+  } by {
+    a_year_has_365_days(burial.date, rules, date)
+  }
 }
 
 pub proof fn no_coffin_is_disturbed_early(grave: Grave, rules: Rules, date: Date) {
-  claim if offers_coffin(judge(grave, rules, date)) {
-    every burial in grave.burials {
-      if burial.kind is :coffin {
-        time.days_between(burial.date, date) >= 365 * rules.rest_years
-      }
-    }
-  }
+  claim if offers(judge(grave, rules, date), :coffin) { no_coffin_is_resting(grave, rules, date) }
 
-  prove every burial in grave.burials {
-    if has_lain(burial.date, rules.rest_years, date) {
-      time.days_between(burial.date, date) >= 365 * rules.rest_years
-    }
-  } by {
-    a_year_has_365_days(burial.date, rules.rest_years, date)
-  }
+  a_rest_has_all_its_days(grave, rules, date)
 }
 
 // A date that can't be right may hide a recent burial, so no offer depends on one.
 pub proof fn no_offer_relies_on_an_impossible_date(grave: Grave, rules: Rules, date: Date) {
-  spec verdict = judge(grave, rules, date)
-  claim if offers_coffin(verdict) or offers_ashes(verdict) {
+  claim if any kind: Kind { offers(judge(grave, rules, date), kind) } {
     every burial in grave.burials {
       burial.date <= date and if rules.opened_on is some(opened) { opened <= burial.date }
     }
@@ -68,21 +73,10 @@ pub proof fn no_offer_relies_on_an_impossible_depth(grave: Grave, rules: Rules, 
   }
 }
 
-pub proof fn no_remains_are_dug_into(grave: Grave, rules: Rules, date: Date) {
-  claim if judge(grave, rules, date) is :assessed(assessment) {
-    every answer in [assessment.coffin, assessment.ashes] {
-      if answer is :yes(places) {
-        every place in places {
-          every burial in grave.burials {
-            place.most
-                  + (if burial.kind is :coffin { rules.coffin.height } else { rules.ashes.height })
-                <= burial.depth
-              or (place.way is not :on_top and burial.kind is :ashes)
-          }
-        }
-      }
-    }
-  }
+// This works out a burial's top for itself, so as not to share a slip in `Burial.top`.
+spec fn is_above(depth: Int, burial: Burial, rules: Rules) -> Bool {
+  height = if burial.kind is :coffin { rules.coffin.height } else { rules.ashes.height }
+  depth + height <= burial.depth
 }
 
 // A gravedigger may pick any depth that the report gives.
@@ -91,17 +85,18 @@ pub proof fn every_offered_depth_is_safe(grave: Grave, rules: Rules, date: Date,
     every (answer, space) in [(assessment.coffin, rules.coffin), (assessment.ashes, rules.ashes)] {
       if answer is :yes(places) {
         every place in places {
-          if place.least <= depth <= place.most {
-            depth - space.height >= space.cover
-              and (every listing in grave.listings { depth <= listing.dug_depth })
-              and every burial in grave.burials {
-                depth <= burial.top(rules)
-                  or (place.way is :beside(_) and burial.kind is :ashes and depth <= burial.depth)
-                  or (place.way is :after_lifting(urns)
-                    and burial.kind is :ashes
-                    and urns.has(burial))
-              }
-          }
+          place.least <= place.most
+            and if place.least <= depth <= place.most {
+              depth - space.height >= space.cover
+                and (every listing in grave.listings { depth <= listing.dug_depth })
+                and every burial in grave.burials {
+                  is_above(depth, burial, rules)
+                    or (place.way is :beside(_) and burial.kind is :ashes and depth <= burial.depth)
+                    or (place.way is :after_lifting(urns)
+                      and burial.kind is :ashes
+                      and urns.has(burial))
+                }
+            }
         }
       }
     }
@@ -171,10 +166,6 @@ pub proof fn the_wait_ends_on_the_day_given(grave: Grave, rules: Rules, asked: D
   }
 }
 
-spec fn offers(verdict: Verdict, kind: Kind) -> Bool {
-  if kind is :coffin { offers_coffin(verdict) } else { offers_ashes(verdict) }
-}
-
 spec fn promises_later(verdict: Verdict, kind: Kind, day: Date) -> Bool {
   verdict is :assessed(assessment) and assessment.promises(kind, day)
 }
@@ -197,23 +188,12 @@ pub proof fn a_promised_day_wrongs_nobody(grave: Grave, rules: Rules, asked: Dat
     (every listing in grave.listings {
       later.from >= listing.tenure.start
         and if listing.tenure.end is :last_day(last) { later.from <= last }
-    })
-      and every burial in grave.burials {
-        if burial.kind is :coffin {
-          time.days_between(burial.date, later.from) >= 365 * rules.rest_years
-        }
-      }
+    }) and no_coffin_is_resting(grave, rules, later.from)
   }
 
   if judge(grave, rules, asked) is :assessed(assessment) and assessment.later is some(later) {
     prove assessment.promises(later.kinds[0], later.from)
-    prove every burial in grave.burials {
-      if has_lain(burial.date, rules.rest_years, later.from) {
-        time.days_between(burial.date, later.from) >= 365 * rules.rest_years
-      }
-    } by {
-      a_year_has_365_days(burial.date, rules.rest_years, later.from)
-    }
+    a_rest_has_all_its_days(grave, rules, later.from)
   }
 }
 
@@ -229,8 +209,7 @@ spec fn needs_no_more_rest(row: TableRow, header: TableRow, rules: Rules, date: 
   cell_under("kind", header.cells, row.cells) is some(kind)
     and cell_under("date", header.cells, row.cells) is some(day)
     and Date.parse(day) is some(buried)
-    and (kind.equals_no_case_ascii("ashes")
-      or time.days_between(buried, date) >= 365 * rules.rest_years)
+    and (kind.equals_no_case_ascii("ashes") or has_rested_in_days(buried, rules, date))
 }
 
 spec fn names_grave(row: TableRow, header: TableRow, grave: Grave) -> Bool {
@@ -252,7 +231,7 @@ pub proof fn no_coffin_in_the_file_is_overlooked(
 ) {
   require holds_both_files(register, graves, burials)
   require register.graves().has(grave) or register.select(asked).has(grave)
-  require offers_coffin(judge(grave, rules, date))
+  require offers(judge(grave, rules, date), :coffin)
   claim any table: Table {
     is_table_of(burials, table) and every row in table.rows {
       if names_grave(row, table.header, grave) {
@@ -304,8 +283,7 @@ pub proof fn no_offer_relies_on_an_empty_file(
   require every record in register.records { record.is_from_graves_file() }
   require register.graves().has(grave) or register.select(asked).has(grave)
 
-  spec verdict = judge(grave, rules, date)
-  claim if offers_coffin(verdict) or offers_ashes(verdict) {
+  claim if any kind: Kind { offers(judge(grave, rules, date), kind) } {
     grave.listings is [listing] and listing.burial_count == 0
   }
 
@@ -325,8 +303,7 @@ pub proof fn no_stray_burial_may_be_in_an_offered_grave(
   require register.graves().has(grave) or register.select(asked).has(grave)
   require register.records.has(record), are_alike(record.name, grave.name)
 
-  spec verdict = judge(grave, rules, date)
-  claim if offers_coffin(verdict) or offers_ashes(verdict) {
+  claim if any kind: Kind { offers(judge(grave, rules, date), kind) } {
     is_in_graves_file(record.name, register.records)
   }
 
