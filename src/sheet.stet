@@ -1,6 +1,7 @@
 // Reads a CSV file as a spreadsheet saves it, with a header row that names its columns.
 import csv
 import unicode
+import ./stray_quotes
 
 // A file that can't be used at all. The message doesn't include the file's name.
 pub data BadFile { message: Text }
@@ -86,47 +87,11 @@ fn bad_file(error: csv.ParseError) -> BadFile {
   BadFile { message: "line {error.line}: {error.kind.message()}" }
 }
 
-const line_breaks = ascii_set("\r\n")
-
-fn has_line_break(cell: Str) -> Bool { cell.bytes.find_in(line_breaks) is not none }
-
-fn stray_quotes(line: Size, sign: Str) -> BadFile {
-  BadFile {
-    message: "line {line}: {sign}, so it may hide a row. "
-      + "Mend the quote marks, or put the cell on one line",
-  }
-}
-
-// To CSV, two stray quote marks are a pair, which makes the lines between them part of one row.
-// A whole row has `width` cells.
-fn refuse_hidden_rows(cells: [Text], width: Size, line: Size) fails BadFile {
-  if not cells.any(cell => has_line_break(cell)) { return }
-  if cells.any(cell => has_line_break(cell) and cell.has(',')) {
-    fail stray_quotes(line, "a cell has both a line break and a comma")
-  }
-
-  // A pair in one row's last cell and the next row's first holds no comma. The joined row is then
-  // too wide, unless other pairs hide its extra commas.
-  commas = cells.join(",").count(",")
-  var commas_before = 0
-  for cell in cells {
-    if has_line_break(cell) and min(commas_before, commas - commas_before) >= width - 1 {
-      fail stray_quotes(line, "a cell's line break has a whole row's commas on each side")
-    }
-
-    commas_before += cell.count(",") + 1
-  }
-}
-
 // Stray quote marks often leave a row the wrong width, and then they're what has to be mended. The
-// reader doesn't give the cells of such a row, so this reads it again with one that takes any
-// width.
+// reader doesn't give the cells of such a row, so the file is read again to look for them.
 fn Sheet.explain(self, error: csv.ParseError) -> BadFile {
-  if error.kind is not :wrong_cell_count { return bad_file(error) }
-
-  var reader = csv.reader(@text, ',')
-  while (reader.next() catch _ { false }) and reader.line <= error.line {
-    refuse_hidden_rows(reader.row, @reader.names.size, reader.line) catch e { return e }
+  if error.kind is :wrong_cell_count {
+    stray_quotes.check_rows_up_to(error.line, @text, @reader.names.size) catch e { return e }
   }
 
   bad_file(error)
@@ -139,7 +104,7 @@ pub fn open(text: Str, columns: [Str]) -> Sheet fails BadFile {
 
   var reader = csv.named_reader(text, ',') catch e { fail bad_file(e) }
   proof csv.table_splits_at_first_record(reader.names, csv.without_bom(text, true), ',')
-  refuse_hidden_rows(reader.names, reader.names.size, reader.line)
+  stray_quotes.check_row(reader.names, reader.names.size, reader.line)
   reader.rename_columns(name => unicode.name_key(name)) catch e { fail bad_file(e) }
   for column in columns {
     if not reader.names.has(column) {
@@ -167,7 +132,7 @@ pub fn Sheet.next(edit self) -> Bool fails BadFile {
 
   has_row = @reader.next() catch e { fail @explain(e) }
   if has_row {
-    refuse_hidden_rows(@reader.row, @reader.names.size, @reader.line)
+    stray_quotes.check_row(@reader.row, @reader.names.size, @reader.line)
   }
 
   has_row

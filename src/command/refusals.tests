@@ -4,8 +4,8 @@ import ./expected {
   Entry, empty_entry, no_burials, refusal, report_of, rested_entry, resting_entry, review_entry,
 }
 import ./machine { Files, asking_for, files_with, listed, usual_arguments }
-import ../records { hidden_row, joined_rows }
 import ../samples { burials_header, graves_header, rules_with }
+import ../stray_quotes { hidden_row, joined_rows }
 
 test "a file that can't be used is named, and nothing is approved" with scenarios {
   files = files_with(listed(["A1"]), ",coffin,2015-04-20,240")
