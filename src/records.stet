@@ -2,13 +2,14 @@
 import time { Date }
 import ./cemetery { BadCell, Burial, Content, Depth, Kind, Listing, Record, RecordFile }
 import ./names { names_no_grave }
+import ./numbers { whole_number }
 import ./periods { Tenure, TenureEnd }
 import ./register { Register }
 import ./sheet { BadFile, Row, Sheet, Table, TableRow, cell_under }
 
 spec fn is_listing_in(listing: Listing, columns: [Text], cells: [Text]) -> Bool {
   cell_under("dug_depth_cm", columns, cells) is some(dug_depth)
-    and sheet.whole_number(dug_depth) == listing.dug_depth
+    and whole_number(dug_depth) == listing.dug_depth
     and cell_under("tenure_start", columns, cells) is some(start)
     and Date.parse(start) == listing.tenure.start
     and cell_under("tenure_end", columns, cells) is some(end)
@@ -17,8 +18,8 @@ spec fn is_listing_in(listing: Listing, columns: [Text], cells: [Text]) -> Bool 
       :last_day(last) => Date.parse(end) == last
     }
     and match listing.burial_count {
-      some(stated) => cell_under("burial_count", columns, cells) is some(count)
-        and sheet.whole_number(count) == stated
+      some(stated) =>
+        cell_under("burial_count", columns, cells) is some(count) and whole_number(count) == stated
       none => not columns.has("burial_count")
     }
 }
@@ -29,18 +30,18 @@ spec fn is_burial_in(burial: Burial, columns: [Text], cells: [Text]) -> Bool {
     and cell_under("date", columns, cells) is some(date)
     and Date.parse(date) == burial.date
     and cell_under("depth_cm", columns, cells) is some(depth)
-    and sheet.whole_number(depth) == burial.depth
+    and whole_number(depth) == burial.depth
 }
 
 // Whether this is a column that the program reads, and the text isn't what it should hold.
 spec fn is_unfit(text: Str, column: Str, file: RecordFile) -> Bool {
   match (file, column) {
     (:graves, "dug_depth_cm") | (:burials, "depth_cm") =>
-      not (sheet.whole_number(text) is some(depth) and depth > 0)
+      not (whole_number(text) is some(depth) and depth > 0)
     (:graves, "tenure_start") | (:burials, "date") => Date.parse(text) is none
     (:graves, "tenure_end") =>
       Date.parse(text) is none and not text.equals_no_case_ascii("perpetual")
-    (:graves, "burial_count") => sheet.whole_number(text) is none
+    (:graves, "burial_count") => whole_number(text) is none
     (:burials, "kind") =>
       not (text.equals_no_case_ascii("coffin") or text.equals_no_case_ascii("ashes"))
     else => false
@@ -84,7 +85,7 @@ fn Cells.date(edit self, column: Str) -> Date? {
 
 fn Cells.depth(edit self, column: Str) -> Depth? {
   @read(column, "a whole number of centimetres above 0", text => {
-    Depth.of(try sheet.whole_number(text))
+    Depth.of(try whole_number(text))
   })
 }
 
@@ -100,7 +101,7 @@ fn Cells.listing(edit self) -> Listing? {
   end = @read("tenure_end", "a date (YYYY-MM-DD) or perpetual", parse_tenure_end)
   var burial_count: Int? = none
   if @row.has_column("burial_count") {
-    burial_count = try @read("burial_count", "a whole number", sheet.whole_number)
+    burial_count = try @read("burial_count", "a whole number", whole_number)
   }
 
   tenure = Tenure { start: try start, end: try end }

@@ -2,6 +2,7 @@
 // a default are those for urns, which then allow nothing more.
 import time { Date }
 import ./cemetery { Rules, Space }
+import ./numbers { whole_number }
 import ./sheet { BadFile }
 
 type Rule =
@@ -26,7 +27,7 @@ fn Values.text(self, rule: Rule) -> Str {
 fn Values.number(self, rule: Rule, least: Int) -> Int {
   claim if succeeds { result >= least }
 
-  if sheet.whole_number(@text(rule)) is some(number) and number >= least { return number }
+  if whole_number(@text(rule)) is some(number) and number >= least { return number }
   fail BadFile { message: "{rule.name} has to be a whole number, {least} or more" }
 }
 
